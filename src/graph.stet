@@ -1,0 +1,152 @@
+// A prototype's components and the references between them, in memory. Both a new batch and
+// recovery change a graph only through `Graph.apply`, so they keep the same rules.
+
+pub type Kind = card | rule
+
+pub data Component {
+  kind: Kind,
+  text: Text,
+  outgoing: Set<Text> = Set(),  // what it points to
+  incoming: Set<Text> = Set(),  // what points to it
+}
+
+pub type Change =
+  | put(name: Text, kind: Kind, text: Text)  // Adds a component, or rewrites its text.
+  | delete(name: Text)
+  | link(from: Text, to: Text)
+  | unlink(from: Text, to: Text)
+
+pub type Refusal =
+  | unknown(name: Text)
+  | other_kind(name: Text, kind: Kind)
+  | not_linked(from: Text, to: Text)
+  | still_referenced(name: Text, sources: List<Text>)
+
+pub type Graph { pub readonly components: Map<Text, Component> = Map() }
+  // Every reference is listed at both ends, and both of those components exist.
+  claim is_paired(@components)
+
+spec fn is_paired(components: Map<Text, Component>) -> Bool {
+  every from: Text, to: Text {
+    (components.has(from) and components[from].outgoing.has(to))
+      == (components.has(to) and components[to].incoming.has(from))
+  }
+}
+
+pub fn Graph.new() -> Graph {
+  claim result.components.is_empty()
+
+  Graph {}
+}
+
+pub fn Graph.has(self, name: Str) -> Bool { @components.has(name) }
+
+pub fn Graph.refers(self, from: Str, to: Str) -> Bool {
+  @components.get(from) is some(source) and source.outgoing.has(to)
+}
+
+spec fn Graph.accepts(self, change: Change) -> Bool {
+  match change {
+    :put(name, kind, _) => not @has(name) or @components[name].kind == kind
+    :delete(name) => @has(name)
+      and every source: Text { source == name or not @refers(source, name) }
+    :link(from, to) => @has(from) and @has(to)
+    :unlink(from, to) => @refers(from, to)
+  }
+}
+
+spec fn Graph.has_after(self, change: Change, name: Str) -> Bool {
+  match change {
+    :put(added, _, _) => name == added or @has(name)
+    :delete(deleted) => name != deleted and @has(name)
+    :link(_, _) | :unlink(_, _) => @has(name)
+  }
+}
+
+spec fn Graph.refers_after(self, change: Change, from: Str, to: Str) -> Bool {
+  match change {
+    :put(_, _, _) => @refers(from, to)
+    :delete(deleted) => from != deleted and @refers(from, to)
+    :link(source, target) => (from == source and to == target) or @refers(from, to)
+    :unlink(source, target) => not (from == source and to == target) and @refers(from, to)
+  }
+}
+
+// Fails with a Refusal if the change doesn't fit this graph.
+pub fn Graph.apply(edit self, change: Change) {
+  claim fails == not (old self).accepts(change)
+  claim if fails { identical(self, old self) }
+  claim if succeeds {
+    every name: Text { @has(name) == (old self).has_after(change, name) }
+  }
+
+  claim if succeeds {
+    every from: Text, to: Text {
+      @refers(from, to) == (old self).refers_after(change, from, to)
+    }
+  }
+
+  match change {
+    :put(name, kind, text) => @put(name, kind, text)
+    :delete(name) => @delete(name)
+    :link(from, to) => @link(from, to)
+    :unlink(from, to) => @unlink(from, to)
+  }
+}
+
+fn Graph.put(edit self, name: Str, kind: Kind, text: Str) {
+  if edit @components.get(name) is some(component) {
+    if component.kind != kind { fail Refusal.other_kind(name, component.kind) }
+    component.text = text
+  } else {
+    @components[name] = Component { kind, text }
+  }
+}
+
+// A component's own references go with it. Those from other components have to be unlinked first,
+// so that no card loses a rule without the designer seeing it.
+fn Graph.delete(edit self, name: Str) {
+  component = @components.get(name) else fail Refusal.unknown(name)
+  sources = component.incoming.keys().filter(source => source != name)
+  if not sources.is_empty() {
+    prove sources[0] != name and @refers(sources[0], name)
+    fail Refusal.still_referenced(name, sources.sorted())
+  }
+
+  targets = component.outgoing.keys()
+  for done, target in targets {
+    invariant every other: Text { @components.has(other) == (old @components).has(other) }
+    invariant every from: Text, to: Text {
+      if @components.has(from) {
+        @components[from].outgoing.has(to) == (old @components)[from].outgoing.has(to)
+      }
+    }
+
+    invariant every from: Text, to: Text {
+      if @components.has(to) {
+        @components[to].incoming.has(from)
+          == ((old @components)[to].incoming.has(from)
+            and not (from == name and targets[..done].has(to)))
+      }
+    }
+
+    @components[target].incoming.swap_remove(name)
+  }
+
+  @components.swap_remove(name)
+}
+
+fn Graph.link(edit self, from: Str, to: Str) {
+  if not @has(from) { fail Refusal.unknown(from) }
+  if not @has(to) { fail Refusal.unknown(to) }
+  @components[from].outgoing.add(to)
+  @components[to].incoming.add(from)
+}
+
+fn Graph.unlink(edit self, from: Str, to: Str) {
+  if not @has(from) { fail Refusal.unknown(from) }
+  if not @has(to) { fail Refusal.unknown(to) }
+  if not @refers(from, to) { fail Refusal.not_linked(from, to) }
+  @components[from].outgoing.swap_remove(to)
+  @components[to].incoming.swap_remove(from)
+}
