@@ -1,0 +1,67 @@
+// What the store's two files hold, and how a graph is recovered from them. The log is a row of
+// records, one for each batch. The head says how much of the log is committed.
+//
+// So a crash can't be mistaken for damage, or damage for a crash: whatever lies past the head's
+// size was never acknowledged, and everything before it has to match the head's checksum.
+import bytes { Bytes }
+import crc
+import ./graph { Change, Graph }
+
+pub data Head {
+  batches: Size = 0,  // how many have ever been committed
+  size: Size = 0,     // of the log's committed part, in bytes
+  checksum: u64 = 0,  // of that part
+}
+
+Head is Bytes { is_saved = true }
+
+// A reference is recorded once, and both of its halves are built from that.
+data Record { changes: List<Change> }
+
+Record is Bytes { is_saved = true }
+
+pub table Damage | message: Str {
+  bad_head       | "its head file is corrupt, or from a newer version"
+  short_log      | "committed batches are missing from its log"
+  bad_checksum   | "its log doesn't match its checksum"
+  bad_record     | "its log has a batch that this version can't read"
+  refused_record | "its log has a batch that doesn't fit the earlier ones"
+}
+
+const checksum_size = 8
+
+pub fn Head.encoded(self) -> List<u8> {
+  body = bytes.encode(self)
+  concat([crc.crc64(0, body).le_bytes(), body])
+}
+
+pub fn decode_head(file: [u8]) -> Head {
+  checksum = file.le64(0) else fail Damage.bad_head
+  body = file[checksum_size..]
+  if crc.crc64(0, body) != checksum { fail Damage.bad_head }
+  bytes.try_decode<Head>(body) else fail Damage.bad_head
+}
+
+pub fn record_of(changes: [Change]) -> List<u8> { bytes.encode(Record { changes }) }
+
+// Returns the head that commits one more record at the end of the log.
+pub fn Head.with_record(self, record: [u8]) -> Head {
+  Head { batches: @batches + 1, size: @size + record.size, checksum: crc.crc64(@checksum, record) }
+}
+
+// Builds the graph of the committed batches. It never looks past them.
+pub fn recover(head: Head, log: [u8]) -> Graph {
+  if log.size < head.size { fail Damage.short_log }
+  committed = log[..head.size]
+  if crc.crc64(0, committed) != head.checksum { fail Damage.bad_checksum }
+
+  var recovered = Graph.new(), at = 0
+  while at < committed.size {
+    record = bytes.try_decode_at<Record>(committed, edit at) else fail Damage.bad_record
+    for change in record.changes {
+      recovered.apply(change) catch _ { fail Damage.refused_record }
+    }
+  }
+
+  recovered
+}
