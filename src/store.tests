@@ -1,0 +1,95 @@
+import system { FakeDisk }
+
+with Fs, Disk, FileInfo, FileControl = FakeDisk.new()
+
+fn burn() -> List<Change> { [:put("burn", :rule, "Lose 1 life.")] }
+fn fireball() -> List<Change> { [:put("fireball", :card, ""), :link("fireball", "burn")] }
+
+fn store_with_burn() {
+  create("game")
+  expect commit("game", burn()) == 1
+}
+
+fn names() -> List<Text> { open("game").graph.components.keys().sorted() }
+
+test "committed batches outlast a power cut" {
+  store_with_burn()
+  expect commit("game", fireball()) == 2
+  Disk.restart(each(0..10))
+
+  contents = open("game")
+  expect contents.batches == 2 and contents.graph.refers("fireball", "burn")
+}
+
+test "a rejected batch leaves every file as it was" {
+  store_with_burn()
+  before = copy Fs.files
+  expect commit("game", fireball() + [:link("fireball", "ice")]) fails Rejected {
+    index: 2,
+    refusal: :unknown("ice"),
+  }
+
+  expect Fs.files == before
+}
+
+test "a power cut at any point leaves all of a batch or none" {
+  store_with_burn()
+  writes = each(0..20)
+  Disk.power_loss_after = writes
+  is_acknowledged = (commit("game", fireball()) == 2) catch _ { false }
+  if writes == 19 { expect is_acknowledged }  // So no write was left out.
+  Disk.restart(each(0..10))
+
+  graph = open("game").graph
+  expect graph.has("burn") and graph.has("fireball") == graph.refers("fireball", "burn")
+  if is_acknowledged { expect graph.has("fireball") }
+}
+
+test "a whole record that the head never covered isn't revived by later commits" {
+  store_with_burn()
+  Fs.files["game/log"].append(log.record_of(fireball()))
+  expect names() == ["burn"]
+  expect commit("game", [:link("fireball", "burn")]) fails Rejected { .. }
+  expect commit("game", [:put("ice", :card, "")]) == 2
+  expect names() == ["burn", "ice"]
+}
+
+test "a full disk fails the commit, and the next one works" {
+  store_with_burn()
+  Fs.free_bytes = 5
+  expect commit("game", fireball()) fails io.Error { reason: :full, .. }
+  expect names() == ["burn"]
+
+  Fs.free_bytes = 1_000_000
+  expect commit("game", fireball()) == 2
+}
+
+test "a damaged store is neither read nor written" {
+  store_with_burn()
+  Fs.files[each("game/head", "game/log")][9] ^= 1
+  before = copy Fs.files
+  expect open("game") fails log.Damage(_)
+  expect commit("game", fireball()) fails log.Damage(_)
+  expect Fs.files == before
+}
+
+test "a lost log isn't taken for an empty store" {
+  store_with_burn()
+  io.remove("game/log")
+  expect open("game") fails log.Damage.short_log
+}
+
+test "creating a store again keeps what's in it, even if it has lost its head" {
+  store_with_burn()
+  create("game")
+  expect names() == ["burn"]
+
+  io.remove("game/head")
+  expect open("game") fails NotAStore {}
+  expect create("game") fails FolderInUse {}
+}
+
+test "a commit doesn't create a store" {
+  expect commit("typo", burn()) fails NotAStore {}
+  expect not io.exists("typo")
+}
