@@ -22,6 +22,15 @@ pub type Refusal =
   | not_linked(from: Text, to: Text)
   | still_referenced(name: Text, sources: List<Text>)
 
+pub fn Refusal.message(self) -> Text {
+  match self {
+    :unknown(name) => "there's no card or rule named {name}"
+    :other_kind(name, kind) => "{name} is already a {kind.name}"
+    :not_linked(from, to) => "{from} doesn't point to {to}"
+    :still_referenced(name, sources) => "{name} is still referred to by {sources.join(", ")}"
+  }
+}
+
 pub type Graph { pub readonly components: Map<Text, Component> = Map() }
   // Every reference is listed at both ends, and both of those components exist.
   claim is_paired(@components)
@@ -40,6 +49,10 @@ pub fn Graph.new() -> Graph {
 }
 
 pub fn Graph.has(self, name: Str) -> Bool { @components.has(name) }
+
+pub fn Graph.component(self, name: Str) -> read Component {
+  @components.get(name) else fail Refusal.unknown(name)
+}
 
 pub fn Graph.refers(self, from: Str, to: Str) -> Bool {
   @components.get(from) is some(source) and source.outgoing.has(to)
@@ -106,7 +119,7 @@ fn Graph.put(edit self, name: Str, kind: Kind, text: Str) {
 // A component's own references go with it. Those from other components have to be unlinked first,
 // so that no card loses a rule without the designer seeing it.
 fn Graph.delete(edit self, name: Str) {
-  component = @components.get(name) else fail Refusal.unknown(name)
+  component = @component(name)
   sources = component.incoming.keys().filter(source => source != name)
   if not sources.is_empty() {
     prove sources[0] != name and @refers(sources[0], name)
