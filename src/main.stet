@@ -5,6 +5,7 @@ import system
 import ./batch
 import ./graph { Refusal }
 import ./log
+import ./reach { Length }
 import ./report
 import ./store
 
@@ -19,8 +20,14 @@ type Command =
   | commit(file: cli.FileOrDash?)  // apply a batch from FILE or standard input: all of it or none
   | status                         // count the batches, cards, rules and references
   | neighbors(name: Text)          // show a component, what it points to and what points to it
+  | affected(name: Text, Reach)    // list the cards that lead to a component, nearest first
+
+data Reach {
+  max: Length?,  // follow at most N references
+}
 
 Options is cli.Cli { store as "STORE", command as "COMMAND" }
+Reach is cli.Cli { max as "--max N" }
 
 table Exit | code: u8 {
   refused  | 1  // The batch or the query is wrong.
@@ -38,6 +45,8 @@ fn run(folder: Path, command: Command) {
     :commit(file) => commit(folder, file?.path())
     :status => io.write_stdout(report.status(store.open(folder)))
     :neighbors(name) => io.write_stdout(report.neighbors(store.open(folder).graph, name))
+    :affected(name, Reach { max }) =>
+      io.write_stdout(report.affected(store.open(folder).graph, name, max))
   }
 }
 

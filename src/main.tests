@@ -41,6 +41,17 @@ test "neighbors shows a component and both of its lists" with scenarios {
   })
 }
 
+test "affected lists the cards that lead to a rule, nearest first" with scenarios {
+  with_game(() => {
+    expect commit_text("card apprentice\nlink apprentice salve\nend").exit_code == 0
+    expect run_command("game affected damage") == printed("1 fireball\n2 salve\n3 apprentice\n")
+    expect run_command("game affected damage --max 2") == printed("1 fireball\n2 salve\n")
+    expect run_command("game affected fireball") == printed("")
+    expect run_command("game affected ice") == complaint(1, "there's no card or rule named ice")
+    expect run_command("game affected damage --max -1").exit_code == 2
+  })
+}
+
 test "a batch can come from standard input" with scenarios {
   with_game(() => {
     expect commit_text("delete salve\nend") == printed("committed batch 2\n")

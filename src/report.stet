@@ -1,6 +1,7 @@
 // The text that the commands print.
 import ./batch
-import ./graph { Graph }
+import ./graph { Graph, Refusal }
+import ./reach { Length }
 import ./store
 
 pub fn status(contents: store.Contents) -> Text {
@@ -21,4 +22,18 @@ pub fn neighbors(graph: Graph, name: Str) -> Text {
   }
 
   text
+}
+
+// Lists the other cards that lead to a component, each with the length of its shortest path.
+pub fn affected(graph: Graph, name: Str, limit: Length?) -> Text {
+  if not graph.has(name) { fail Refusal.unknown(name) }
+
+  // No path has as many references as there are components.
+  distances = reach.distances_to(graph, name, limit else graph.components.size)
+  var cards = List<(Length, Text)>()
+  for other, distance in distances {
+    if other != name and graph.components[other].kind is :card { cards.push((distance, other)) }
+  }
+
+  cards.sorted().map(((distance, card)) => "{distance} {card}\n").join("")
 }
