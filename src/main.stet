@@ -3,8 +3,9 @@ import cli
 import io
 import system
 import ./batch
-import ./graph { Refusal }
+import ./graph { Graph, Refusal }
 import ./log
+import ./paths
 import ./reach { Length }
 import ./report
 import ./store
@@ -16,17 +17,23 @@ claim before acknowledge(number) { last store.commit returned committed and comm
 data Options { store: cli.File, command: Command }
 
 type Command =
-  | init                           // make an empty store in a new or empty folder
+  | init  // make an empty store in a new or empty folder
   | commit(file: cli.FileOrDash?)  // apply a batch from FILE or standard input: all of it or none
-  | status                         // count the batches, cards, rules and references
-  | neighbors(name: Text)          // show a component, what it points to and what points to it
-  | affected(name: Text, Reach)    // list the cards that lead to a component, nearest first
+  | status  // count the batches, cards, rules and references
+  | neighbors(name: Text)  // show a component, what it points to and what points to it
+  | affected(name: Text, Reach)  // list the cards that lead to a component, nearest first
+  | paths(from: Text, to: Text, Limit)  // list every path between two components
+
+data Limit {
+  max: Length,  // follow at most N references
+}
 
 data Reach {
   max: Length?,  // follow at most N references
 }
 
 Options is cli.Cli { store as "STORE", command as "COMMAND" }
+Limit is cli.Cli { max as "--max N" }
 Reach is cli.Cli { max as "--max N" }
 
 table Exit | code: u8 {
@@ -47,7 +54,13 @@ fn run(folder: Path, command: Command) {
     :neighbors(name) => io.write_stdout(report.neighbors(store.open(folder).graph, name))
     :affected(name, Reach { max }) =>
       io.write_stdout(report.affected(store.open(folder).graph, name, max))
+    :paths(from, to, Limit { max }) => print_paths(store.open(folder).graph, from, to, max)
   }
+}
+
+fn print_paths(graph: Graph, from: Str, to: Str, limit: Length) {
+  var search = paths.Search(graph, from, to, limit)
+  io.with_stdout(add => while search.next() is some(path) { add(report.path(path)) })
 }
 
 fn commit(folder: Path, file: Path?) {

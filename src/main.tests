@@ -52,6 +52,19 @@ test "affected lists the cards that lead to a rule, nearest first" with scenario
   })
 }
 
+test "paths lists those within the limit, and doesn't go round a cycle" with scenarios {
+  with_game(() => {
+    expect run_command("game paths fireball damage --max 99")
+      == printed("fireball -> burn -> damage\nfireball -> damage\n")
+    expect run_command("game paths fireball damage --max 1") == printed("fireball -> damage\n")
+    expect run_command("game paths damage fireball --max 99") == printed("")
+    expect run_command("game paths burn burn --max 99") == printed("burn\n")
+    expect run_command("game paths ice burn --max 1")
+      == complaint(1, "there's no card or rule named ice")
+    expect run_command("game paths salve burn").exit_code == 2
+  })
+}
+
 test "a batch can come from standard input" with scenarios {
   with_game(() => {
     expect commit_text("delete salve\nend") == printed("committed batch 2\n")

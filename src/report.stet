@@ -37,3 +37,5 @@ pub fn affected(graph: Graph, name: Str, limit: Length?) -> Text {
 
   cards.sorted().map(((distance, card)) => "{distance} {card}\n").join("")
 }
+
+pub fn path(names: [Text]) -> Text { "{names.join(" -> ")}\n" }
