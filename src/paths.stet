@@ -5,16 +5,27 @@
 import ./graph { Graph, Refusal }
 import ./reach { Length }
 
-// The start of a path. `members` has the same names, for quick lookups.
-type Trail { names: List<Text> = [], members: Set<Text> = Set() }
+// The start of a path.
+type Trail {
+  names: List<Text> = [],
+  members: Set<Text> = Set(),  // the same names, for quick lookups
+  nearest: List<Length> = [],  // for each name, the least distance to the goal up to there
+}
 
-fn Trail.push(edit self, take name: Text) {
+fn Trail.push(edit self, take name: Text, distance: Length) {
+  @nearest.push(min(distance, @nearest.last() else distance))
   @members.add(name)
   @names.push(name)
 }
 
 fn Trail.pop(edit self) {
+  _ = @nearest.pop()
   if @names.pop() is some(name) { @members.swap_remove(name) }
+}
+
+// Whether a shortest path to the goal could run into the trail, if it starts at this distance.
+fn Trail.may_block(self, distance: Length) -> Bool {
+  @nearest.last() is some(nearest) and nearest < distance
 }
 
 // `distances` says how far each component is from `to`, whatever the trail.
@@ -26,13 +37,36 @@ fn Goal.admits(self, trail: Trail, name: Str, left: Int) -> Bool {
   @distances.get(name) is some(distance) and distance <= left and not trail.members.has(name)
 }
 
-// Returns those of the components that are worth trying next, in reverse order of their names.
-fn Goal.choices(self, trail: Trail, names: Set<Text>) -> List<Text> {
-  var found = List<Text>()
-  for name in names {
-    if @admits(trail, name, @limit - trail.names.size) { found.push(name) }
+// Whether some path goes on from the trail through `start`. Without this, the search could try
+// every order of some rules that refer to each other, though their only way out is on the trail.
+fn Goal.can_finish(self, graph: Graph, trail: Trail, start: Str) -> Bool {
+  var left = @limit - trail.names.size
+  if not @admits(trail, start, left) { return false }
+  if not trail.may_block(@distances[start]) { return true }
+
+  var seen = Set<Text>(), frontier: List<Text> = [start]
+  seen.add(start)
+  while not frontier.is_empty() {
+    left -= 1
+    var next = List<Text>()
+    for name in frontier {
+      for target in graph.components[name].outgoing {
+        if not @admits(trail, target, left) or seen.has(target) { continue }
+        if not trail.may_block(@distances[target]) { return true }
+        seen.add(target)
+        next.push(target)
+      }
+    }
+
+    frontier = next
   }
 
+  false
+}
+
+// Returns those of the components that can come next, in reverse order of their names.
+fn Goal.choices(self, graph: Graph, trail: Trail, names: Set<Text>) -> List<Text> {
+  var found = names.keys().filter(name => @can_finish(graph, trail, name))
   found.sort_with((a, b) => a > b)
   found
 }
@@ -46,7 +80,8 @@ pub fn Search.new(graph: Graph, from: Str, to: Str, limit: Length) -> Search {
   if not graph.has(to) { fail Refusal.unknown(to) }
 
   goal = Goal { to, limit, distances: reach.distances_to(graph, to, limit) }
-  Search { graph, goal, trail: Trail {}, untried: [[from]] }
+  starts: List<Text> = if goal.distances.has(from) { [from] } else { [] }
+  Search { graph, goal, trail: Trail {}, untried: [starts] }
 }
 
 // Returns the next path in order of their names, or none if there are no more.
@@ -54,8 +89,8 @@ pub fn Search.next(edit self) -> List<Text>? {
   loop {
     if @untried[@trail.names.size].pop() is some(name) {
       if name == @goal.to { return @trail.names + [name] }
-      @trail.push(name)
-      @untried.push(@goal.choices(@trail, @graph.components[name].outgoing))
+      @trail.push(name, @goal.distances[name])
+      @untried.push(@goal.choices(@graph, @trail, @graph.components[name].outgoing))
     } else {
       if @trail.names.is_empty() { return none }
       _ = @untried.pop()

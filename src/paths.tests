@@ -39,5 +39,36 @@ test "six rules that all refer to each other have 65 paths between any two" {
   expect all_paths(graph, "a", "a", 99) == [["a"]]
 }
 
+test "doesn't get lost among rules whose only way out is already on the path" {
+  var graph = small_graph([(:a, :b), (:b, :c)])
+  knot = List.filled_by(40, i => "knot{i}")
+  for name in knot { graph.apply(:put(name, :rule, "")) }
+  for from in knot + ["b"] {
+    for to in knot + ["b"] { graph.apply(:link(from, to)) }
+  }
+
+  expect all_paths(graph, "a", "c", 99) == [["a", "b", "c"]]
+}
+
+test "the search never tries a component that leads to no path" (
+  references: List<(Name, Name)>,
+  from: Name,
+  to: Name,
+) {
+  graph = small_graph(references)
+  for limit in 0..=5 {
+    expected = model_paths(references, from, to, limit)
+    var search = Search(graph, from.name, to.name, limit)
+    while search.next() is not none {
+      for depth, names in search.untried {
+        for name in names {
+          start = search.trail.names[..depth] + [name]
+          expect expected.any(path => path.first_items(start.size) == start)
+        }
+      }
+    }
+  }
+}
+
 expect all_paths(small_graph([]), "a", "z", 1) fails Refusal.unknown("z")
 expect all_paths(small_graph([]), "z", "a", 1) fails Refusal.unknown("z")
