@@ -86,6 +86,12 @@ fn parse_text(text: Str) -> Text {
   text
 }
 
+pub fn text_of(changes: [Change]) -> Text {
+  var text = ""
+  for change in changes { text.add("{line_of(change)}\n") }
+  text + "end\n"
+}
+
 // Returns the line that `parse` reads as this change, without its newline.
 pub fn line_of(change: Change) -> Text {
   match change {

@@ -56,6 +56,5 @@ expect parse("end\n\ncard a") fails BadLine { line_number: 3, problem: :after_en
 test "whatever is accepted is written back as the same changes" (operands: Text) {
   verb = each("card", "rule", "link", "unlink", "delete")
   batch = parse("{verb} {operands}\nend") catch _ { return }
-  written = batch.changes.map(line_of).join("\n")
-  expect parse("{written}\nend").changes == batch.changes
+  expect parse(text_of(batch.changes)).changes == batch.changes
 }

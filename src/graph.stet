@@ -163,3 +163,18 @@ fn Graph.unlink(edit self, from: Str, to: Str) {
   @components[from].outgoing.swap_remove(to)
   @components[to].incoming.swap_remove(from)
 }
+
+// Returns changes that build this graph from an empty one, in order of their names.
+pub fn Graph.as_changes(self) -> List<Change> {
+  names = @components.keys().sorted()
+  var changes = List<Change>()
+  for name in names {
+    changes.push(:put(name, @components[name].kind, @components[name].text))
+  }
+
+  for from in names {
+    for to in @components[from].outgoing.keys().sorted() { changes.push(:link(from, to)) }
+  }
+
+  changes
+}

@@ -42,3 +42,22 @@ test "a deleted component takes its own references with it, even one to itself" 
   graph.apply(:put("fireball", :card, ""))
   expect graph.components["fireball"] == Component { kind: :card, text: "" }
 }
+
+type Name = a | b | c
+type Step = put(Name, Kind, Text) | delete(Name) | link(Name, Name) | unlink(Name, Name)
+
+test "a graph's changes build the same graph" (steps: List<Step>) {
+  var graph = Graph.new()
+  for step in steps {
+    graph.apply(match step {
+      :put(name, kind, text) => :put(name.name, kind, text)
+      :delete(name) => :delete(name.name)
+      :link(from, to) => :link(from.name, to.name)
+      :unlink(from, to) => :unlink(from.name, to.name)
+    }) catch Refusal(_) {
+      continue
+    }
+
+    expect graph_of(graph.as_changes()).components == graph.components
+  }
+}

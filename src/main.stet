@@ -23,6 +23,7 @@ type Command =
   | neighbors(name: Text)  // show a component, what it points to and what points to it
   | affected(name: Text, Reach)  // list the cards that lead to a component, nearest first
   | paths(from: Text, to: Text, Limit)  // list every path between two components
+  | export  // print a batch that builds the whole prototype
 
 data Limit {
   max: Length,  // follow at most N references
@@ -55,6 +56,7 @@ fn run(folder: Path, command: Command) {
     :affected(name, Reach { max }) =>
       io.write_stdout(report.affected(store.open(folder).graph, name, max))
     :paths(from, to, Limit { max }) => print_paths(store.open(folder).graph, from, to, max)
+    :export => io.write_stdout(batch.text_of(store.open(folder).graph.as_changes()))
   }
 }
 

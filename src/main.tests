@@ -65,6 +65,28 @@ test "paths lists those within the limit, and doesn't go round a cycle" with sce
   })
 }
 
+test "an export builds the same prototype in another store" with scenarios {
+  with_game(() => {
+    exported = """
+      rule burn Lose 1 life each turn.
+      rule damage
+      card fireball Deal 3 damage, and burn.
+      card salve End one burn.
+      link burn damage
+      link damage burn
+      link fireball burn
+      link fireball damage
+      link salve burn
+      end
+
+      """
+    expect run_command("game export") == printed(exported)
+    expect run_command("other init").exit_code == 0
+    expect run_command("other commit", input: exported).exit_code == 0
+    expect run_command("other export") == printed(exported)
+  })
+}
+
 test "a batch can come from standard input" with scenarios {
   with_game(() => {
     expect commit_text("delete salve\nend") == printed("committed batch 2\n")
