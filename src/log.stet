@@ -8,9 +8,11 @@ import crc
 import ./graph { Change, Graph }
 
 pub data Head {
-  batches: Size = 0,  // how many have ever been committed
-  size: Size = 0,     // of the log's committed part, in bytes
-  checksum: u64 = 0,  // of that part
+  batches: Size = 0,        // how many have ever been committed
+  generation: Size = 0,     // names the log, and goes up with each compaction
+  size: Size = 0,           // of the log's committed part, in bytes
+  checksum: u64 = 0,        // of that part
+  snapshot_size: Size = 0,  // of the record that compaction began this log with
 }
 
 Head is Bytes { is_saved = true }
@@ -29,6 +31,7 @@ pub table Damage | message: Str {
 }
 
 const checksum_size = 8
+const slack_size = 64 * 1024  // A log this small isn't worth compacting.
 
 pub fn Head.encoded(self) -> List<u8> {
   body = bytes.encode(self)
@@ -44,10 +47,31 @@ pub fn decode_head(file: [u8]) -> Head {
 
 pub fn record_of(changes: [Change]) -> List<u8> { bytes.encode(Record { changes }) }
 
-// Returns the head that commits one more record at the end of the log.
+// Returns the head that commits one more batch at the end of the log.
 pub fn Head.with_record(self, record: [u8]) -> Head {
-  Head { batches: @batches + 1, size: @size + record.size, checksum: crc.crc64(@checksum, record) }
+  Head {
+    ..self,
+    batches: @batches + 1,
+    size: @size + record.size,
+    checksum: crc.crc64(@checksum, record),
+  }
 }
+
+// Returns the head of the next log, whose one record builds the whole graph.
+pub fn Head.with_snapshot(self, snapshot: [u8]) -> Head {
+  claim result.generation > @generation and result.batches == @batches
+
+  Head {
+    ..self,
+    generation: @generation + 1,
+    size: snapshot.size,
+    checksum: crc.crc64(0, snapshot),
+    snapshot_size: snapshot.size,
+  }
+}
+
+// Waiting until the log has doubled keeps the cost of compaction in proportion to what's committed.
+pub fn Head.is_due_for_compaction(self) -> Bool { @size > 2 * @snapshot_size + slack_size }
 
 // Builds the graph of the committed batches. It never looks past them.
 pub fn recover(head: Head, log: [u8]) -> Graph {

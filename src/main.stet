@@ -24,6 +24,7 @@ type Command =
   | affected(name: Text, Reach)  // list the cards that lead to a component, nearest first
   | paths(from: Text, to: Text, Limit)  // list every path between two components
   | export  // print a batch that builds the whole prototype
+  | compact  // free the room that old batches take
 
 data Limit {
   max: Length,  // follow at most N references
@@ -57,6 +58,7 @@ fn run(folder: Path, command: Command) {
       io.write_stdout(report.affected(store.open(folder).graph, name, max))
     :paths(from, to, Limit { max }) => print_paths(store.open(folder).graph, from, to, max)
     :export => io.write_stdout(batch.text_of(store.open(folder).graph.as_changes()))
+    :compact => store.compact(folder)
   }
 }
 

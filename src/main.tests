@@ -124,8 +124,8 @@ test "missing files and folders" with scenarios {
 
 test "damage is reported, and nothing is answered" with scenarios {
   with_game(() => {
-    records = read_file_bytes("game/log") else panic("a commit writes the log")
-    write_file("game/log", records.replace("salve", "solve"))
+    records = read_file_bytes("game/log.0") else panic("a commit writes the log")
+    write_file("game/log.0", records.replace("salve", "solve"))
     expect run_command("game neighbors burn")
       == complaint(3, "game is damaged: its log doesn't match its checksum")
   })

@@ -3,6 +3,9 @@
 // A commit adds its batch to the log, syncs that, and then replaces the head in one rename. That
 // rename is the only step that changes what the store holds. Opening a store writes nothing, so
 // it can be killed at any point. The next commit cuts off whatever a killed one left in the log.
+//
+// Compaction writes a new log under a new name, and switches to it by the same rename.
+import file_changes
 import file_trees
 import io
 import ./graph { Change, Graph, Refusal }
@@ -20,7 +23,8 @@ pub data Uncertain { cause: io.Error }
 pub data Contents { batches: Size, graph: Graph }
 
 fn head_path(folder: Path) -> Path { "{folder}/head" }
-fn log_path(folder: Path) -> Path { "{folder}/log" }
+fn log_name(head: Head) -> Text { "log.{head.generation}" }
+fn log_path(folder: Path, head: Head) -> Path { "{folder}/{log_name(head)}" }
 
 // Makes an empty store. If the folder is a store already, its contents stay as they are.
 pub fn create(folder: Path) {
@@ -42,7 +46,7 @@ pub fn open(folder: Path) -> Contents {
 
   held = lock(folder, shared: true)
   head = read_head(folder)
-  records = read_log(folder)
+  records = read_log(folder, head)
   _ = take held  // Writers needn't wait for the slow part.
 
   Contents { batches: head.batches, graph: log.recover(head, records) }
@@ -50,36 +54,92 @@ pub fn open(folder: Path) -> Contents {
 
 // Commits all of the changes or none, and returns the batch's number once it's durable.
 pub fn commit(folder: Path, changes: [Change]) -> Size {
-  // A batch is acknowledged only after the head was saved, and that comes only after the log's
-  // sync.
-  claim if succeeds { io.save returned _ }
-  claim before publish(_, _) { last io.Appender.sync returned _ }
-  claim if fails Rejected(_) { io.save never called and io.open_appender never called }
+  claim if succeeds {
+    last publish(_, saved) returned _ and saved.batches == result
+  }
+
+  claim before publish(_, _) { append returned _ or start_log returned _ }
+  claim if fails Rejected(_) {
+    append never called and start_log never called and publish never called
+  }
 
   _lock = lock(folder, shared: false)
   head = read_head(folder)
-  var changed = log.recover(head, read_log(folder))
+  var changed = log.recover(head, read_log(folder, head))
   for index, change in changes {
     changed.apply(change) catch refusal { fail Rejected { index, refusal } }
   }
 
-  next = append(folder, head, changes)
+  record = log.record_of(changes)
+  var next = head.with_record(record)
+  if next.is_due_for_compaction() {
+    next = start_log(folder, next, changed)
+  } else {
+    append(folder, head, record)
+  }
+
   publish(folder, next)
   next.batches
 }
 
-// Writes a batch after the committed ones, and returns the head that would commit it.
-fn append(folder: Path, head: Head, changes: [Change]) -> Head {
-  record = log.record_of(changes)
-  var file = io.open_appender(log_path(folder))
+// Replaces the log with one that has only what the store holds now.
+pub fn compact(folder: Path) {
+  claim before publish(_, next) { last start_log returned started and started == next }
+
+  _lock = lock(folder, shared: false)
+  head = read_head(folder)
+  publish(folder, start_log(folder, head, log.recover(head, read_log(folder, head))))
+}
+
+// Writes a record after the committed ones, in place of anything that a crash left there.
+fn append(folder: Path, head: Head, record: [u8]) {
+  claim before io.Appender.cut_to(_, size) { size == head.size }
+  claim if succeeds { io.Appender.add returned _ and io.Appender.sync returned _ }
+  claim before io.Appender.add(_, _) {
+    io.Appender.cut_to returned _ and io.Appender.sync never called
+  }
+
+  var file = io.open_appender(log_path(folder, head))
   file.cut_to(head.size)
   file.add(record)
   file.sync()
-  head.with_record(record)
+}
+
+// Writes a graph as the next generation's log, and returns the head that would switch to it.
+fn start_log(folder: Path, head: Head, graph: Graph) -> Head {
+  claim if succeeds {
+    any io.save(_, _, durable) returned _ { durable }
+  }
+
+  snapshot = log.record_of(graph.as_changes())
+  next = head.with_snapshot(snapshot)
+  io.save(log_path(folder, next), snapshot)
+  next
 }
 
 fn publish(folder: Path, head: Head) {
+  claim if succeeds {
+    any io.save(_, _, durable) returned _ { durable }
+  }
+
+  // Until this save, a power cut could bring back an older head, which would need its own log.
+  claim before io.remove(_, _) { io.save returned _ }
+
   io.save(head_path(folder), head.encoded()) catch cause { fail Uncertain { cause } }
+  remove_leftovers(folder, head) catch e {
+    Log.line("cardgraph: the change is saved, but an old file is left until the next one: {e}")
+  }
+}
+
+// Removes the logs that compaction has replaced, and the files that a crash left unfinished.
+fn remove_leftovers(folder: Path, head: Head) {
+  for name in io.list_names(folder) {
+    if name.strip_prefix("log.")?.to_u64() is not none and name != log_name(head) {
+      io.remove("{folder}/{name}", durable: false)
+    }
+  }
+
+  _ = file_changes.remove_temps(folder)
 }
 
 fn lock(folder: Path, shared: Bool) -> io.Lock {
@@ -94,6 +154,6 @@ fn read_head(folder: Path) -> Head {
 }
 
 // A new store has no log yet. If an older one has lost it, recovery finds it too short.
-fn read_log(folder: Path) -> List<u8> {
-  io.read(log_path(folder)) catch io.Error { reason: :missing, .. } { [] }
+fn read_log(folder: Path, head: Head) -> List<u8> {
+  io.read(log_path(folder, head)) catch io.Error { reason: :missing, .. } { [] }
 }

@@ -47,7 +47,7 @@ test "a power cut at any point leaves all of a batch or none" {
 
 test "a whole record that the head never covered isn't revived by later commits" {
   store_with_burn()
-  Fs.files["game/log"].append(log.record_of(fireball()))
+  Fs.files["game/log.0"].append(log.record_of(fireball()))
   expect names() == ["burn"]
   expect commit("game", [:link("fireball", "burn")]) fails Rejected { .. }
   expect commit("game", [:put("ice", :card, "")]) == 2
@@ -66,7 +66,7 @@ test "a full disk fails the commit, and the next one works" {
 
 test "a damaged store is neither read nor written" {
   store_with_burn()
-  Fs.files[each("game/head", "game/log")][9] ^= 1
+  Fs.files[each("game/head", "game/log.0")][9] ^= 1
   before = copy Fs.files
   expect open("game") fails log.Damage(_)
   expect commit("game", fireball()) fails log.Damage(_)
@@ -75,7 +75,7 @@ test "a damaged store is neither read nor written" {
 
 test "a lost log isn't taken for an empty store" {
   store_with_burn()
-  io.remove("game/log")
+  io.remove("game/log.0")
   expect open("game") fails log.Damage.short_log
 }
 
@@ -92,4 +92,46 @@ test "creating a store again keeps what's in it, even if it has lost its head" {
 test "a commit doesn't create a store" {
   expect commit("typo", burn()) fails NotAStore {}
   expect not io.exists("typo")
+}
+
+test "compaction keeps the contents and the count of batches, and drops what's deleted" {
+  store_with_burn()
+  _ = commit("game", fireball() + [:put("secret", :card, "")])
+  _ = commit("game", [:delete("secret")])
+  before = open("game")
+  compact("game")
+
+  expect open("game").graph.components == before.graph.components
+  expect io.list_names("game") == ["head", "log.1"]
+  expect not io.read("game/log.1").contains("secret")
+  expect commit("game", [:delete("fireball")]) == 4
+  expect names() == ["burn"]
+}
+
+test "rewriting a rule again and again doesn't fill the disk" {
+  store_with_burn()
+  _ = commit("game", fireball())
+  for draft in 0..60 {
+    text = "Draft {draft}. {"x".repeat(10_000)}"
+    expect commit("game", [:put("burn", :rule, text)]) == draft + 3
+
+    graph = open("game").graph
+    expect graph.components["burn"].text == text and graph.refers("fireball", "burn")
+    expect Fs.files.values().sum(file => file.size) < 90_000
+  }
+}
+
+test "a commit removes what a killed compaction left, and nothing of the user's" {
+  store_with_burn()
+  for name in ["log.1", "log.txt", "notes"] { io.save("game/{name}", "junk") }
+  _ = commit("game", fireball())
+  expect io.list_names("game") == ["head", "log.0", "log.txt", "notes"]
+}
+
+test "a damaged store isn't compacted" {
+  store_with_burn()
+  Fs.files["game/log.0"][9] ^= 1
+  before = copy Fs.files
+  expect compact("game") fails log.Damage.bad_checksum
+  expect Fs.files == before
 }
