@@ -1,5 +1,9 @@
 // These tests run the real main on a simulated machine.
-import server/scenarios { CommandResult, read_file_bytes, run_command, start_command, write_file }
+import tasks
+import server/scenarios {
+  CommandResult, check_all_or_nothing, check_concurrent, power_loss, read_file_bytes, run_command,
+  start_command, write_file,
+}
 
 const prototype = """
   rule burn Lose 1 life each turn.
@@ -137,5 +141,114 @@ test "a commit whose answer can't be printed says that it went through" with sce
     process.close_output()
     expect process.wait_for_exit(1m) == 4
     expect run_command("game neighbors ice") == printed("card ice\n")
+  })
+}
+
+const rework = """
+  rule freeze Skip a turn.
+  card ice
+  link ice freeze
+  link fireball freeze
+  unlink fireball burn
+  delete salve
+  end
+  """
+
+// Adds batches to commit. The long one makes its commit compact the log.
+fn with_batches(scene: fn()) {
+  with_game(() => {
+    write_file("rework.txt", rework)
+    write_file("ward.txt", "rule ward\nlink salve ward\nend")
+    write_file("long.txt", "rule lore {"x".repeat(70_000)}\n{rework}")
+    scene()
+  })
+}
+
+// Between them, these show both halves of the references that the batches change.
+const reads: List<Text> = [
+  "game export",
+  "game status",
+  "game neighbors burn",
+  "game neighbors freeze",
+]
+
+// If the disk fails after a compaction has taken effect, this stays until the next change.
+const replaced_log = "game/log.0"
+
+test "whatever fails, a batch is there whole or not at all" with scenarios {
+  with_batches(() => check_all_or_nothing("game commit rework.txt", reads: reads))
+}
+
+test "whatever fails, a batch that compacts the log is there whole or not at all" with scenarios {
+  with_batches(() => check_all_or_nothing("game commit long.txt", reads: reads, ignored_files: [
+    replaced_log,
+  ]))
+}
+
+test "whatever fails while a torn batch is cut off, it never comes back" with scenarios {
+  with_batches(() => {
+    records = read_file_bytes("game/log.0") else panic("a commit writes the log")
+    torn = log.record_of([:put("ghost", :card, "x".repeat(5000)), :link("ghost", "burn")])
+    write_file("game/log.0", records + torn[..torn.size - 3])
+    check_all_or_nothing("game commit rework.txt", reads: reads)
+  })
+}
+
+test "whatever fails, compaction changes nothing" with scenarios {
+  with_batches(() => check_all_or_nothing("game compact", reads: reads, ignored_files: [
+    replaced_log,
+  ]))
+}
+
+test "whatever fails, a new store is empty or isn't there" with scenarios {
+  with_game(() => check_all_or_nothing("new init", reads: ["new status"]))
+}
+
+table Concurrent | arguments: Str {
+  rework         | "game commit rework.txt"
+  ward           | "game commit ward.txt"
+  long           | "game commit long.txt"
+  compact        | "game compact"
+  init           | "game init"
+  read           | "game neighbors burn"
+}
+
+test "two commands at once act as if one ran after the other" (
+  first: Concurrent,
+  second: Concurrent,
+) with scenarios {
+  with_batches(() => check_concurrent(first.arguments, second.arguments, reads: reads))
+}
+
+// Commits a card and a rule of its own, which point to each other and to burn.
+fn commit_pair(n: Int) -> Bool {
+  links = "link c{n} r{n}\nlink r{n} c{n}\nlink c{n} burn"
+  commit_text("card c{n}\nrule r{n}\n{links}\nend").stdout.starts_with("committed")
+}
+
+test "acknowledged batches outlast faults, other writers, compaction and a power cut"
+    with scenarios {
+  with_game(() => {
+    is_acknowledged = simulate(() => tasks.map_index(3, n => {
+      if n == 1 { _ = run_command("game compact") }
+      commit_pair(n)
+    }))
+
+    expect commit_pair(3)
+    power_loss()
+
+    burn = run_command("game neighbors burn")
+    expect burn.exit_code == 0
+    for n, was_acknowledged in is_acknowledged + [true] {
+      card = run_command("game neighbors c{n}")
+      rule = run_command("game neighbors r{n}")
+      if was_acknowledged or burn.stdout.contains("<- card c{n}\n") {
+        expect card == printed("card c{n}\n-> rule burn\n-> rule r{n}\n<- rule r{n}\n")
+        expect rule == printed("rule r{n}\n-> card c{n}\n<- card c{n}\n")
+        expect burn.stdout.contains("<- card c{n}\n")
+      } else {
+        expect card.exit_code == 1 and rule.exit_code == 1
+      }
+    }
   })
 }

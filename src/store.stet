@@ -135,7 +135,7 @@ fn publish(folder: Path, head: Head) {
 fn remove_leftovers(folder: Path, head: Head) {
   for name in io.list_names(folder) {
     if name.strip_prefix("log.")?.to_u64() is not none and name != log_name(head) {
-      io.remove("{folder}/{name}", durable: false)
+      io.remove("{folder}/{name}")
     }
   }
 
