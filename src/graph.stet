@@ -27,8 +27,14 @@ pub fn Refusal.message(self) -> Text {
     :unknown(name) => "there's no card or rule named {name}"
     :other_kind(name, kind) => "{name} is already a {kind.name}"
     :not_linked(from, to) => "{from} doesn't point to {to}"
-    :still_referenced(name, sources) => "{name} is still referred to by {sources.join(", ")}"
+    :still_referenced(name, sources) => "{name} is still referred to by {first_few(sources)}"
   }
+}
+
+fn first_few(names: [Text]) -> Text {
+  shown = names.first_items(5)
+  more = if shown.size < names.size { " and {names.size - shown.size} more" } else { "" }
+  shown.join(", ") + more
 }
 
 pub type Graph { pub readonly components: Map<Text, Component> = Map() }

@@ -33,6 +33,9 @@ test "each refusal says what's wrong" {
   expect graph.apply(:delete("burn")) fails Refusal.still_referenced("burn", ["fireball"])
 }
 
+expect Refusal.still_referenced("turn", ["a", "b", "c", "d", "e", "f", "g"]).message()
+  == "turn is still referred to by a, b, c, d, e and 2 more"
+
 test "a deleted component takes its own references with it, even one to itself" {
   var graph = fireball_and_burn()
   graph.apply(:link("fireball", "fireball"))

@@ -52,15 +52,17 @@ fn run(folder: Path, command: Command) {
   match command {
     :init => store.create(folder)
     :commit(file) => commit(folder, file?.path())
-    :status => io.write_stdout(report.status(store.open(folder)))
-    :neighbors(name) => io.write_stdout(report.neighbors(store.open(folder).graph, name))
-    :affected(name, Reach { max }) =>
-      io.write_stdout(report.affected(store.open(folder).graph, name, max))
+    :status => print(report.status(store.open(folder)))
+    :neighbors(name) => print(report.neighbors(store.open(folder).graph, name))
+    :affected(name, Reach { max }) => print(report.affected(store.open(folder).graph, name, max))
     :paths(from, to, Limit { max }) => print_paths(store.open(folder).graph, from, to, max)
-    :export => io.write_stdout(batch.text_of(store.open(folder).graph.as_changes()))
+    :export => print(batch.text_of(store.open(folder).graph.as_changes()))
     :compact => store.compact(folder)
   }
 }
+
+// If the reader goes away, as `head` does, this ends the program quietly.
+fn print(text: Str) { io.with_stdout(add => add(text)) }
 
 fn print_paths(graph: Graph, from: Str, to: Str, limit: Length) {
   var search = paths.Search(graph, from, to, limit)

@@ -135,6 +135,14 @@ test "damage is reported, and nothing is answered" with scenarios {
   })
 }
 
+test "a query whose reader goes away ends quietly" with scenarios {
+  with_game(() => {
+    process = start_command(each("game export", "game paths salve damage --max 2"))
+    process.close_output()
+    expect process.wait_for_exit(1m) == 141
+  })
+}
+
 test "a commit whose answer can't be printed says that it went through" with scenarios {
   with_game(() => {
     process = start_command("game commit", piped_input: "card ice\nend")
