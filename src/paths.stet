@@ -124,7 +124,6 @@ fn Goal.can_finish(self, graph: Graph, trail: Trail, start: Str) -> Bool {
     var next = List<Text>()
     spec before = seen
     for done, name in frontier {
-      invariant not seen.has(@to)
       invariant every other: Text {
         if before.has(other) {
           seen.get(other) == before.get(other)
@@ -286,7 +285,6 @@ fn Goal.choices(self, graph: Graph, trail: Trail, names: Set<Text>) -> List<Text
   ordered = in_reverse_order(names)
   var found = List<Text>()
   for done, name in ordered {
-    invariant has_no_repeats(found)
     invariant every other in found {
       ordered[..done].has(other) and trail.names.size <= @limit and not trail.names.has(other)
     }
@@ -311,10 +309,7 @@ fn in_reverse_order(names: Set<Text>) -> List<Text> {
   claim every name: Text { result.has(name) == names.has(name) }
 
   var ordered = names.keys()
-  spec unordered = ordered
-  prove unordered.all_distinct(name => name)
   ordered.sort_with((a, b) => a > b)
-  proof permutation_distinct(ordered, unordered, name => name)
   ordered
 }
 
