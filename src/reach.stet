@@ -29,6 +29,22 @@ pub spec fn misses_none(
   }
 }
 
+// One round of a breadth-first search keeps the old entries, and lists each new one in `next`.
+pub spec fn only_adds<V>(
+  before: Map<Text, V>,
+  after: Map<Text, V>,
+  value: V,
+  next: [Text],
+) -> Bool {
+  every name: Text {
+    if before.has(name) {
+      after.has(name) and identical(after[name], before[name])
+    } else {
+      not after.has(name) or (identical(after[name], value) and next.has(name))
+    }
+  }
+}
+
 // Returns the fewest references that lead from each component to `target`, if that's within the
 // limit. The target itself is at 0.
 pub fn distances_to(graph: Graph, target: Str, limit: Length) -> Map<Text, Length> {
@@ -49,13 +65,7 @@ pub fn distances_to(graph: Graph, target: Str, limit: Length) -> Map<Text, Lengt
     var next = List<Text>()
     spec before = distances
     for done, name in frontier {
-      invariant every other: Text {
-        if before.has(other) {
-          distances.get(other) == before.get(other)
-        } else {
-          not distances.has(other) or (distances[other] == distance and next.has(other))
-        }
-      }
+      invariant only_adds(before, distances, distance, next)
 
       invariant every i in 0..done {
         every source: Text {
@@ -65,13 +75,7 @@ pub fn distances_to(graph: Graph, target: Str, limit: Length) -> Map<Text, Lengt
 
       spec earlier = distances
       for source in graph.components[name].incoming {
-        invariant every other: Text {
-          if before.has(other) {
-            distances.get(other) == before.get(other)
-          } else {
-            not distances.has(other) or (distances[other] == distance and next.has(other))
-          }
-        }
+        invariant only_adds(before, distances, distance, next)
 
         invariant every other: Text {
           if earlier.has(other) { distances.has(other) }
