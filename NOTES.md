@@ -15,3 +15,23 @@
 5. A path query gives me every path within my limit, each once, and nothing else.
 6. No path visits a component twice, even when rules refer to each other.
 7. If the files are damaged I'm told so. I never get an answer from part of my prototype.
+
+## Other rules
+- Cards and rules share one set of names, which are compared byte by byte, so case matters.
+- A name has no spaces or control characters. On the command line, put `--` before one that starts
+  with a dash. A text is one line, without its outer blanks, and has no control characters but tabs.
+- A card can't become a rule, or a rule a card, without being deleted first.
+- Any component may refer to any other, or to itself. A reference to itself doesn't stop a delete.
+- Linking twice makes one reference. Unlinking or deleting what isn't there refuses the batch.
+- Every commit takes the next number, even if its batch changes nothing.
+- A query that names a missing component is refused. One that finds nothing prints nothing, and
+  exits with 0.
+- Paths, neighbors and exports come in order of their names. `affected` has the nearest first, and
+  leaves out the component itself.
+- Only `init` makes a store. On an existing store it changes nothing, and it refuses any other
+  folder that has files in it.
+- A damaged store is never repaired or written to. Restore its whole folder from a copy.
+- A commit compacts the log once that's over twice its size at the last compaction, plus 64 KiB.
+  That needs room for a second copy of the store.
+- If a replaced log can't be removed, the change still succeeds, with a warning. The next change
+  removes it.
