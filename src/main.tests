@@ -1,8 +1,8 @@
 // These tests run the real main on a simulated machine.
 import tasks
 import server/scenarios {
-  CommandResult, check_all_or_nothing, check_concurrent, power_loss, read_file_bytes, run_command,
-  start_command, write_file,
+  CommandResult, check_all_or_nothing, check_concurrent, power_loss, read_file_bytes, remove_file,
+  run_command, start_command, write_file,
 }
 
 const prototype = """
@@ -132,6 +132,58 @@ test "damage is reported, and nothing is answered" with scenarios {
     write_file("game/log.0", records.replace("salve", "solve"))
     expect run_command("game neighbors burn")
       == complaint(3, "game is damaged: its log doesn't match its checksum")
+  })
+}
+
+fn contents_of(path: Str) -> List<u8> { read_file_bytes(path) else panic("there's no {path}") }
+
+table Harm    | message: Str {
+  changed_log | "its log doesn't match its checksum"
+  cut_log     | "committed batches are missing from its log"
+  lost_log    | "committed batches are missing from its log"
+  cut_head    | "its head file is corrupt, or from a newer version"
+  old_head    | "committed batches are missing from its log"
+}
+
+fn do_harm(harm: Harm) {
+  head = contents_of("game/head")
+  records = contents_of("game/log.0")
+  match harm {
+    :changed_log => write_file("game/log.0", records.replace("salve", "solve"))
+    :cut_log => write_file("game/log.0", records[..records.size - 1])
+    :lost_log => remove_file("game/log.0")
+    :cut_head => write_file("game/head", head[..head.size - 1])
+    :old_head => {
+      expect run_command("game compact") == CommandResult {}
+      write_file("game/head", head)
+    }
+  }
+}
+
+const every_command: List<Text> = [
+  "init",
+  "commit first.txt",
+  "compact",
+  "status",
+  "neighbors burn",
+  "affected burn",
+  "paths salve damage --max 2",
+  "export",
+]
+
+fn files_of_game() -> List<List<u8>?> {
+  ["head", "log.0", "log.1", "log.2"].map(name => read_file_bytes("game/{name}"))
+}
+
+test "every command reports a damaged store, and leaves its files alone" with scenarios {
+  with_game(() => {
+    harm = each(Harm.all)
+    do_harm(harm)
+    before = files_of_game()
+    for command in every_command {
+      expect run_command("game {command}") == complaint(3, "game is damaged: {harm.message}")
+      expect files_of_game() == before
+    }
   })
 }
 

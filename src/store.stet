@@ -26,13 +26,18 @@ fn head_path(folder: Path) -> Path { "{folder}/head" }
 fn log_name(head: Head) -> Text { "log.{head.generation}" }
 fn log_path(folder: Path, head: Head) -> Path { "{folder}/{log_name(head)}" }
 
-// Makes an empty store. If the folder is a store already, its contents stay as they are.
+// Makes an empty store. If the folder is a store already, its contents stay as they are, and
+// if it's a damaged one, so do its files.
 pub fn create(folder: Path) {
   io.make_folders(folder)
   _lock = lock(folder, shared: false)
   if io.exists(head_path(folder)) {
+    // Saving a head removes every other log, so it has to be the head of a sound store.
+    head = read_head(folder)
+    _ = log.recover(head, read_log(folder, head))
+
     // Saving it again makes it durable, even if whoever made it was killed too soon for that.
-    publish(folder, read_head(folder))
+    publish(folder, head)
   } else if io.list_names(folder).all(name => file_trees.is_unfinished(name)) {
     publish(folder, Head {})
   } else {
