@@ -31,6 +31,7 @@
 - Only `init` makes a store. On an existing store it changes nothing, and it refuses any other
   folder that has files in it.
 - A damaged store is never repaired or written to. Restore its whole folder from a copy.
+- A folder that has a `log.N` and no `head` is a damaged store.
 - A commit compacts the log once that's over twice its size at the last compaction, plus 64 KiB.
   That needs room for a second copy of the store.
 - If a replaced log can't be removed, the change still succeeds, with a warning. The next change

@@ -23,6 +23,7 @@ data Record { changes: List<Change> }
 Record is Bytes { is_saved = true }
 
 pub table Damage | message: Str {
+  lost_head      | "its head file is missing"
   bad_head       | "its head file is corrupt, or from a newer version"
   short_log      | "committed batches are missing from its log"
   bad_checksum   | "its log doesn't match its checksum"

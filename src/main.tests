@@ -121,6 +121,7 @@ test "missing files and folders" with scenarios {
     expect run_command("typo status") == complaint(2, "typo isn't a store; `init` makes one")
     expect run_command("first.txt status")
       == complaint(2, "first.txt isn't a store; `init` makes one")
+    expect run_command(". status") == complaint(2, ". isn't a store; `init` makes one")
     expect run_command(". init") == complaint(2, ". isn't a store, and isn't empty")
     expect run_command("game commit typo") == complaint(2, `"typo": no such file or folder`)
   })
@@ -141,6 +142,7 @@ table Harm    | message: Str {
   changed_log | "its log doesn't match its checksum"
   cut_log     | "committed batches are missing from its log"
   lost_log    | "committed batches are missing from its log"
+  lost_head   | "its head file is missing"
   cut_head    | "its head file is corrupt, or from a newer version"
   old_head    | "committed batches are missing from its log"
 }
@@ -152,6 +154,7 @@ fn do_harm(harm: Harm) {
     :changed_log => write_file("game/log.0", records.replace("salve", "solve"))
     :cut_log => write_file("game/log.0", records[..records.size - 1])
     :lost_log => remove_file("game/log.0")
+    :lost_head => remove_file("game/head")
     :cut_head => write_file("game/head", head[..head.size - 1])
     :old_head => {
       expect run_command("game compact") == CommandResult {}

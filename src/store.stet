@@ -25,13 +25,15 @@ pub data Contents { batches: Size, graph: Graph }
 fn head_path(folder: Path) -> Path { "{folder}/head" }
 fn log_name(head: Head) -> Text { "log.{head.generation}" }
 fn log_path(folder: Path, head: Head) -> Path { "{folder}/{log_name(head)}" }
+fn is_log_name(name: [u8]) -> Bool { name.strip_prefix("log.")?.to_u64() is not none }
+fn has_a_log(folder: Path) -> Bool { io.list_names(folder).any(name => is_log_name(name)) }
 
 // Makes an empty store. If the folder is a store already, its contents stay as they are, and
 // if it's a damaged one, so do its files.
 pub fn create(folder: Path) {
   io.make_folders(folder)
   _lock = lock(folder, shared: false)
-  if io.exists(head_path(folder)) {
+  if io.exists(head_path(folder)) or has_a_log(folder) {
     // Saving a head removes every other log, so it has to be the head of a sound store.
     head = read_head(folder)
     _ = log.recover(head, read_log(folder, head))
@@ -41,7 +43,6 @@ pub fn create(folder: Path) {
   } else if io.list_names(folder).all(name => file_trees.is_unfinished(name)) {
     publish(folder, Head {})
   } else {
-    // This may be a store that has lost its head, and a new one would overwrite its log.
     fail FolderInUse {}
   }
 }
@@ -75,6 +76,7 @@ pub fn commit(folder: Path, changes: [Change]) -> Size {
     changed.apply(change) catch refusal { fail Rejected { index, refusal } }
   }
 
+  prepare_first_log(folder, head)
   record = log.record_of(changes)
   var next = head.with_record(record)
   if next.is_due_for_compaction() {
@@ -93,7 +95,15 @@ pub fn compact(folder: Path) {
 
   _lock = lock(folder, shared: false)
   head = read_head(folder)
-  publish(folder, start_log(folder, head, log.recover(head, read_log(folder, head))))
+  graph = log.recover(head, read_log(folder, head))
+  prepare_first_log(folder, head)
+  publish(folder, start_log(folder, head, graph))
+}
+
+// A log with no head is damage. So a new store's head has to be durable before it gets a log, even
+// if its `init` was killed too soon for that.
+fn prepare_first_log(folder: Path, head: Head) {
+  if head.size == 0 { io.sync(folder) }
 }
 
 // Writes a record after the committed ones, in place of anything that a crash left there.
@@ -139,9 +149,7 @@ fn publish(folder: Path, head: Head) {
 // Removes the logs that compaction has replaced, and the files that a crash left unfinished.
 fn remove_leftovers(folder: Path, head: Head) {
   for name in io.list_names(folder) {
-    if name.strip_prefix("log.")?.to_u64() is not none and name != log_name(head) {
-      io.remove("{folder}/{name}")
-    }
+    if is_log_name(name) and name != log_name(head) { io.remove("{folder}/{name}") }
   }
 
   _ = file_changes.remove_temps(folder)
@@ -154,7 +162,11 @@ fn lock(folder: Path, shared: Bool) -> io.Lock {
 }
 
 fn read_head(folder: Path) -> Head {
-  file = io.read(head_path(folder)) catch io.Error { reason: :missing, .. } { fail NotAStore {} }
+  file = io.read(head_path(folder)) catch io.Error { reason: :missing, .. } {
+    if has_a_log(folder) { fail log.Damage.lost_head }
+    fail NotAStore {}
+  }
+
   log.decode_head(file)
 }
 

@@ -85,8 +85,8 @@ test "creating a store again keeps what's in it, even if it has lost its head" {
   expect names() == ["burn"]
 
   io.remove("game/head")
-  expect open("game") fails NotAStore {}
-  expect create("game") fails FolderInUse {}
+  expect open("game") fails log.Damage.lost_head
+  expect create("game") fails log.Damage.lost_head
 }
 
 test "a commit doesn't create a store" {
@@ -134,4 +134,36 @@ test "a damaged store isn't compacted" {
   before = copy Fs.files
   expect compact("game") fails log.Damage.bad_checksum
   expect Fs.files == before
+}
+
+// Leaves what an `init` does if it's killed before it has synced the head's name.
+fn store_with_unsynced_head() {
+  io.make_folders("game")
+  io.save("game/head", Head {}.encoded(), durable: false)
+  io.sync("game/head")
+}
+
+fn long_rule() -> List<Change> { [:put("lore", :rule, "x".repeat(70_000))] }
+
+test "a power cut in a new store's first change is never taken for damage" {
+  store_with_unsynced_head()
+  writes = each(0..40)
+  Disk.power_loss_after = writes
+  is_done = {
+    match each("append", "compacting commit", "compact") {
+      "append" => _ = commit("game", burn())
+      "compacting commit" => _ = commit("game", long_rule())
+      else => compact("game")
+    }
+
+    true
+  } catch _ {
+    false
+  }
+
+  if writes == 39 { expect is_done }  // So no write was left out.
+  Disk.restart(each(0..10))
+
+  expect create("game") succeeds
+  expect open("game") succeeds
 }

@@ -27,3 +27,7 @@ expect 0 'rule burn\n<- card fireball\n' game neighbors burn
 
 printf 'junk' > game/head
 expect 3 '' game status
+
+rm game/head
+expect 3 '' game status
+expect 3 '' game init
