@@ -6,6 +6,10 @@
   builds both lists from that record. No crash can leave half of one.
 - **What does a path's length count, and which way does it go?** It counts references, and follows
   them only in their own direction. The one path from a component to itself has length 0.
+- **Should an old `head` be noticed, if someone puts it back beside the log that it names?** It
+  isn't. The later batches then look just like one whose commit was killed, so the store answers as
+  of that head, and the next commit cuts them off. Telling the two apart would take a second mark on
+  the disk for each commit. An old head is noticed once compaction has replaced its log.
 
 ## Rules that must always hold
 1. A batch is there whole or not at all, whenever the process is killed, even during recovery.
@@ -31,7 +35,7 @@
 - Only `init` makes a store. On an existing store it changes nothing, and it refuses any other
   folder that has files in it.
 - A damaged store is never repaired or written to. Restore its whole folder from a copy.
-- A folder that has a `log.N` and no `head` is a damaged store.
+- A folder that has a `log.N` is a damaged store if it lacks `head`, or the log that `head` names.
 - A commit compacts the log once that's over twice its size at the last compaction, plus 64 KiB.
   That needs room for a second copy of the store.
 - If a replaced log can't be removed, the change still succeeds, with a warning. The next change

@@ -25,6 +25,7 @@ Record is Bytes { is_saved = true }
 pub table Damage | message: Str {
   lost_head      | "its head file is missing"
   bad_head       | "its head file is corrupt, or from a newer version"
+  stale_head     | "its head file names a log that's gone, and another log is there"
   short_log      | "committed batches are missing from its log"
   bad_checksum   | "its log doesn't match its checksum"
   bad_record     | "its log has a batch that this version can't read"

@@ -144,7 +144,8 @@ table Harm    | message: Str {
   lost_log    | "committed batches are missing from its log"
   lost_head   | "its head file is missing"
   cut_head    | "its head file is corrupt, or from a newer version"
-  old_head    | "committed batches are missing from its log"
+  old_head    | "its head file names a log that's gone, and another log is there"
+  first_head  | "its head file names a log that's gone, and another log is there"
 }
 
 fn do_harm(harm: Harm) {
@@ -159,6 +160,11 @@ fn do_harm(harm: Harm) {
     :old_head => {
       expect run_command("game compact") == CommandResult {}
       write_file("game/head", head)
+    }
+    :first_head => {
+      expect run_command("game compact") == CommandResult {}
+      expect run_command("new init") == CommandResult {}
+      write_file("game/head", contents_of("new/head"))
     }
   }
 }
@@ -265,6 +271,19 @@ test "whatever fails, compaction changes nothing" with scenarios {
 
 test "whatever fails, a new store is empty or isn't there" with scenarios {
   with_game(() => check_all_or_nothing("new init", reads: ["new status"]))
+}
+
+test "whatever fails, a new store's first batch is there whole or not at all" with scenarios {
+  with_game(() => {
+    expect run_command("new init") == CommandResult {}
+    text = "x".repeat(each(1, 70_000))
+    check_all_or_nothing(
+      "new commit",
+      input: "rule lore {text}\nend",
+      reads: ["new status"],
+      ignored_files: if text.size > 1 { ["new/log.0"] } else { [] },
+    )
+  })
 }
 
 table Concurrent | arguments: Str {

@@ -100,10 +100,12 @@ pub fn compact(folder: Path) {
   publish(folder, start_log(folder, head, graph))
 }
 
-// A log with no head is damage. So a new store's head has to be durable before it gets a log, even
-// if its `init` was killed too soon for that.
+// It's damage if a folder has a log, and lacks the head or the head's own log. So that no crash can
+// look like that, both are made durable before a new store gets any other file.
 fn prepare_first_log(folder: Path, head: Head) {
-  if head.size == 0 { io.sync(folder) }
+  if head.size > 0 { return }
+  io.sync(folder)  // Its `init` may have been killed too soon for this.
+  io.save(log_path(folder, head), [])
 }
 
 // Writes a record after the committed ones, in place of anything that a crash left there.
@@ -170,7 +172,10 @@ fn read_head(folder: Path) -> Head {
   log.decode_head(file)
 }
 
-// A new store has no log yet. If an older one has lost it, recovery finds it too short.
+// A new store has no log at all. If an older one has lost its log, recovery finds it too short.
 fn read_log(folder: Path, head: Head) -> List<u8> {
-  io.read(log_path(folder, head)) catch io.Error { reason: :missing, .. } { [] }
+  io.read(log_path(folder, head)) catch io.Error { reason: :missing, .. } {
+    if has_a_log(folder) { fail log.Damage.stale_head }
+    []
+  }
 }
