@@ -4,10 +4,13 @@ import ./graph { Graph }
 // With so few names, generated references often make cycles.
 pub type Name = a | b | c | d | e | f
 
-// Returns a graph with a rule for each Name, and these references.
-pub fn small_graph(references: [(Name, Name)]) -> Graph {
+// Returns a graph with these references. Each Name is a rule, unless it's among the cards.
+pub fn small_graph(references: [(Name, Name)], cards: [Name] = []) -> Graph {
   var small = Graph.new()
-  for name in Name.all { small.apply(:put(name.name, :rule, "")) }
+  for name in Name.all {
+    small.apply(:put(name.name, if cards.has(name) { :card } else { :rule }, ""))
+  }
+
   for (from, to) in references { small.apply(:link(from.name, to.name)) }
   small
 }

@@ -1,5 +1,5 @@
 // Finds what leads to a component, by following references backward.
-import ./graph { Graph }
+import ./graph { Graph, Refusal }
 
 // A number of references.
 pub type Length = Int where it >= 0, "can't be negative"
@@ -9,6 +9,22 @@ pub spec fn is_walk_to(graph: Graph, names: [Text], target: Str) -> Bool {
   names.size > 0
     and names[names.size - 1] == target
     and every i in 0..names.size - 1 { graph.refers(names[i], names[i + 1]) }
+}
+
+// Following at most this many references gets from one component to the other.
+pub spec fn leads_to(graph: Graph, from: Str, target: Str, most: Int) -> Bool {
+  decreases most
+
+  if most <= 0 { return most == 0 and from == target }
+  from == target or any next: Text {
+    graph.refers(from, next) and leads_to(graph, next, target, most - 1)
+  }
+}
+
+// This many references get there, and no fewer do.
+pub spec fn is_distance(graph: Graph, from: Str, target: Str, distance: Int) -> Bool {
+  leads_to(graph, from, target, distance)
+    and every fewer in 0..distance { not leads_to(graph, from, target, fewer) }
 }
 
 pub spec fn is_within(distances: Map<Text, Length>, name: Str, most: Int) -> Bool {
@@ -25,6 +41,17 @@ pub spec fn misses_none(
   is_within(distances, target, 0) and every source: Text, name: Text {
     if graph.refers(source, name) and is_within(distances, name, limit - 1) {
       is_within(distances, source, distances[name] + 1)
+    }
+  }
+}
+
+// No distance is made up, too short or over the limit.
+spec fn invents_none(graph: Graph, target: Str, limit: Int, distances: Map<Text, Length>) -> Bool {
+  every name: Text {
+    if distances.has(name) {
+      graph.has(name)
+        and distances[name] <= limit
+        and leads_to(graph, name, target, distances[name])
     }
   }
 }
@@ -50,11 +77,14 @@ pub spec fn only_adds<V>(
 pub fn distances_to(graph: Graph, target: Str, limit: Length) -> Map<Text, Length> {
   require graph.has(target)
   claim misses_none(graph, target, limit, result)
+  claim invents_none(graph, target, limit, result)
 
   var distances = Map<Text, Length>(), frontier: List<Text> = [target], distance: Length = 0
   distances[target] = 0
   while distance < limit and not frontier.is_empty() {
     invariant misses_none(graph, target, distance, distances)
+    invariant invents_none(graph, target, distance, distances)
+    invariant every name in frontier { leads_to(graph, name, target, distance) }
     invariant every name: Text {
       if distances.has(name) {
         distances[name] < distance or (distances[name] == distance and frontier.has(name))
@@ -66,6 +96,9 @@ pub fn distances_to(graph: Graph, target: Str, limit: Length) -> Map<Text, Lengt
     spec before = distances
     for done, name in frontier {
       invariant only_adds(before, distances, distance, next)
+      invariant every other in next {
+        graph.has(other) and leads_to(graph, other, target, distance)
+      }
 
       invariant every i in 0..done {
         every source: Text {
@@ -76,12 +109,17 @@ pub fn distances_to(graph: Graph, target: Str, limit: Length) -> Map<Text, Lengt
       spec earlier = distances
       for source in graph.components[name].incoming {
         invariant only_adds(before, distances, distance, next)
+        invariant every other in next {
+          graph.has(other) and leads_to(graph, other, target, distance)
+        }
 
         invariant every other: Text {
           if earlier.has(other) { distances.has(other) }
         }
 
         if distances.has(source) { continue }
+        prove graph.refers(source, name) and leads_to(graph, name, target, distance - 1)
+        prove leads_to(graph, source, target, distance)
         distances[source] = distance
         next.push(source)
       }
@@ -91,6 +129,108 @@ pub fn distances_to(graph: Graph, target: Str, limit: Length) -> Map<Text, Lengt
   }
 
   distances
+}
+
+pub spec fn is_affected(
+  graph: Graph,
+  target: Str,
+  limit: Length?,
+  card: Str,
+  distance: Int,
+) -> Bool {
+  card != target
+    and graph.has(card)
+    and graph.components[card].kind is :card
+    and is_distance(graph, card, target, distance)
+    and if limit is some(most) { distance <= most }
+}
+
+// Returns the other cards that lead to a component, each after the length of its shortest path.
+pub fn affected_cards(graph: Graph, target: Str, limit: Length?) -> List<(Length, Text)> {
+  claim succeeds == graph.has(target)
+  claim if succeeds {
+    every card: Text, distance: Length {
+      result.has((distance, card)) == is_affected(graph, target, limit, card, distance)
+    }
+  }
+
+  // The nearest come first, ties are in order of their names, and none is there twice.
+  claim if succeeds {
+    every i in 1..result.size { result[i - 1] < result[i] }
+  }
+
+  if not graph.has(target) { fail Refusal.unknown(target) }
+
+  most = limit else Int.max_value()
+  distances = distances_to(graph, target, most)
+  prove every name: Text, distance: Length {
+    (distances.get(name) == distance)
+      == (distance <= most and is_distance(graph, name, target, distance))
+  } by {
+    is_exact(graph, target, most, distances, name, distance)
+  }
+
+  var cards = List<(Length, Text)>()
+  for name, distance in distances {
+    invariant every card: Text, length: Length {
+      cards.has((length, card))
+        == (distances.get(card) == length
+          and not _rest.has(card)
+          and card != target
+          and graph.has(card)
+          and graph.components[card].kind is :card)
+    }
+
+    invariant every later in 0..cards.size {
+      every earlier in 0..later { cards[earlier] != cards[later] }
+    }
+
+    if name != target and graph.components[name].kind is :card { cards.push((distance, name)) }
+  }
+
+  cards.sorted()
+}
+
+// Distances that miss nothing and invent nothing are exactly the shortest ones.
+proof fn is_exact(
+  graph: Graph,
+  target: Str,
+  limit: Int,
+  distances: Map<Text, Length>,
+  name: Str,
+  distance: Int,
+) {
+  require misses_none(graph, target, limit, distances),
+    invents_none(graph, target, limit, distances)
+  claim (distances.has(name) and distances[name] == distance)
+    == (distance <= limit and is_distance(graph, name, target, distance))
+
+  prove every most in 0..=limit {
+    if leads_to(graph, name, target, most) { is_within(distances, name, most) }
+  } by {
+    covers_lead(graph, target, limit, distances, name, most)
+  }
+}
+
+proof fn covers_lead(
+  graph: Graph,
+  target: Str,
+  limit: Int,
+  distances: Map<Text, Length>,
+  name: Str,
+  most: Int,
+) {
+  require misses_none(graph, target, limit, distances), 0 <= most <= limit
+  claim if leads_to(graph, name, target, most) { is_within(distances, name, most) }
+  decreases most
+
+  if most > 0 {
+    prove every next: Text {
+      if leads_to(graph, next, target, most - 1) { is_within(distances, next, most - 1) }
+    } by {
+      covers_lead(graph, target, limit, distances, next, most - 1)
+    }
+  }
 }
 
 // So a component that has a walk to the target within the limit has a distance no longer than it.

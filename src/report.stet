@@ -1,6 +1,6 @@
 // The text that the commands print.
 import ./batch
-import ./graph { Graph, Refusal }
+import ./graph { Graph }
 import ./reach { Length }
 import ./store
 
@@ -26,16 +26,18 @@ pub fn neighbors(graph: Graph, name: Str) -> Text {
 
 // Lists the other cards that lead to a component, each with the length of its shortest path.
 pub fn affected(graph: Graph, name: Str, limit: Length?) -> Text {
-  if not graph.has(name) { fail Refusal.unknown(name) }
-
-  // No path has as many references as there are components.
-  distances = reach.distances_to(graph, name, limit else graph.components.size)
-  var cards = List<(Length, Text)>()
-  for other, distance in distances {
-    if other != name and graph.components[other].kind is :card { cards.push((distance, other)) }
+  claim succeeds == graph.has(name)
+  claim if succeeds {
+    result == reach.affected_cards(graph, name, limit)
+      .flat_map(((distance, card)) => "{distance} {card}\n".bytes)
   }
 
-  cards.sorted().map(((distance, card)) => "{distance} {card}\n").join("")
+  var text = ""
+  for (distance, card) in reach.affected_cards(graph, name, limit) {
+    text.add("{distance} {card}\n")
+  }
+
+  text
 }
 
 pub fn path(names: [Text]) -> Text { "{names.join(" -> ")}\n" }
