@@ -64,6 +64,11 @@ pub fn Graph.refers(self, from: Str, to: Str) -> Bool {
   @components.get(from) is some(source) and source.outgoing.has(to)
 }
 
+// A component's kind and text, or none if there's no such component.
+pub spec fn Graph.entry(self, name: Str) -> (Kind, Text)? {
+  if @components.get(name) is some(component) { (component.kind, component.text) } else { none }
+}
+
 spec fn Graph.accepts(self, change: Change) -> Bool {
   match change {
     :put(name, kind, _) => not @has(name) or @components[name].kind == kind
@@ -82,6 +87,14 @@ spec fn Graph.has_after(self, change: Change, name: Str) -> Bool {
   }
 }
 
+spec fn Graph.entry_after(self, change: Change, name: Str) -> (Kind, Text)? {
+  match change {
+    :put(added, kind, text) if name == added => (kind, text)
+    :delete(deleted) if name == deleted => none
+    else => @entry(name)
+  }
+}
+
 spec fn Graph.refers_after(self, change: Change, from: Str, to: Str) -> Bool {
   match change {
     :put(_, _, _) => @refers(from, to)
@@ -97,6 +110,10 @@ pub fn Graph.apply(edit self, change: Change) {
   claim if fails { identical(self, old self) }
   claim if succeeds {
     every name: Text { @has(name) == (old self).has_after(change, name) }
+  }
+
+  claim if succeeds {
+    every name: Text { @entry(name) == (old self).entry_after(change, name) }
   }
 
   claim if succeeds {
@@ -135,6 +152,13 @@ fn Graph.delete(edit self, name: Str) {
   targets = component.outgoing.keys()
   for done, target in targets {
     invariant every other: Text { @components.has(other) == (old @components).has(other) }
+    invariant every other: Text {
+      if @components.has(other) {
+        @components[other].kind == (old @components)[other].kind
+          and @components[other].text == (old @components)[other].text
+      }
+    }
+
     invariant every from: Text, to: Text {
       if @components.has(from) {
         @components[from].outgoing.has(to) == (old @components)[from].outgoing.has(to)
