@@ -1,5 +1,6 @@
 // A prototype's components and the references between them, in memory. Both a new batch and
 // recovery change a graph only through `Graph.apply`, so they keep the same rules.
+import ./history { History, all_fit, builds }
 
 pub type Kind = card | rule
 
@@ -21,6 +22,9 @@ pub type Refusal =
   | other_kind(name: Text, kind: Kind)
   | not_linked(from: Text, to: Text)
   | still_referenced(name: Text, sources: List<Text>)
+
+// The change at this index is the first that doesn't fit.
+pub data Rejected { index: Size, refusal: Refusal }
 
 pub fn Refusal.message(self) -> Text {
   match self {
@@ -50,6 +54,7 @@ spec fn is_paired(components: Map<Text, Component>) -> Bool {
 
 pub fn Graph.new() -> Graph {
   claim result.components.is_empty()
+  claim builds([], result)
 
   Graph {}
 }
@@ -69,7 +74,7 @@ pub spec fn Graph.entry(self, name: Str) -> (Kind, Text)? {
   if @components.get(name) is some(component) { (component.kind, component.text) } else { none }
 }
 
-spec fn Graph.accepts(self, change: Change) -> Bool {
+pub spec fn Graph.accepts(self, change: Change) -> Bool {
   match change {
     :put(name, kind, _) => not @has(name) or @components[name].kind == kind
     :delete(name) => @has(name)
@@ -87,7 +92,7 @@ spec fn Graph.has_after(self, change: Change, name: Str) -> Bool {
   }
 }
 
-spec fn Graph.entry_after(self, change: Change, name: Str) -> (Kind, Text)? {
+pub spec fn Graph.entry_after(self, change: Change, name: Str) -> (Kind, Text)? {
   match change {
     :put(added, kind, text) if name == added => (kind, text)
     :delete(deleted) if name == deleted => none
@@ -95,7 +100,7 @@ spec fn Graph.entry_after(self, change: Change, name: Str) -> (Kind, Text)? {
   }
 }
 
-spec fn Graph.refers_after(self, change: Change, from: Str, to: Str) -> Bool {
+pub spec fn Graph.refers_after(self, change: Change, from: Str, to: Str) -> Bool {
   match change {
     :put(_, _, _) => @refers(from, to)
     :delete(deleted) => from != deleted and @refers(from, to)
@@ -127,6 +132,46 @@ pub fn Graph.apply(edit self, change: Change) {
     :delete(name) => @delete(name)
     :link(from, to) => @link(from, to)
     :unlink(from, to) => @unlink(from, to)
+  }
+}
+
+// Applies changes in order. If one is rejected, the graph is left with those before it.
+pub fn Graph.apply_all(edit self, changes: [Change]) {
+  claim every past: History {
+    if builds(past.changes, old self) {
+      if succeeds {
+        builds(past.changes + changes, self)
+      } else {
+        not all_fit(past.changes + changes)
+      }
+    }
+  }
+
+  for index, change in changes {
+    invariant every past: History {
+      if builds(past.changes, old self) { builds(past.changes + changes[..index], self) }
+    }
+
+    spec before = self
+    @apply(change) catch refusal {
+      prove every past: History {
+        if builds(past.changes, old self) { not all_fit(past.changes + changes) }
+      } by {
+        history.one_more(past.changes + changes[..index], change, before, before)
+        prove (past.changes + changes)[..past.changes.size + index + 1]
+          == past.changes + changes[..index] + [change]
+        history.start_fits(past.changes + changes, past.changes.size + index + 1)
+      }
+
+      fail Rejected { index, refusal }
+    }
+
+    prove every past: History {
+      if builds(past.changes, old self) { builds(past.changes + changes[..index + 1], self) }
+    } by {
+      history.one_more(past.changes + changes[..index], change, before, self)
+      prove past.changes + changes[..index + 1] == past.changes + changes[..index] + [change]
+    }
   }
 }
 

@@ -1,6 +1,6 @@
 fn graph_of(changes: [Change]) -> Graph {
   var graph = Graph.new()
-  for change in changes { graph.apply(change) }
+  graph.apply_all(changes)
   graph
 }
 

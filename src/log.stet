@@ -84,9 +84,7 @@ pub fn recover(head: Head, log: [u8]) -> Graph {
   var recovered = Graph.new(), at = 0
   while at < committed.size {
     record = bytes.try_decode_at<Record>(committed, edit at) else fail Damage.bad_record
-    for change in record.changes {
-      recovered.apply(change) catch _ { fail Damage.refused_record }
-    }
+    recovered.apply_all(record.changes) catch _ { fail Damage.refused_record }
   }
 
   recovered

@@ -3,7 +3,7 @@ import cli
 import io
 import system
 import ./batch
-import ./graph { Graph, Refusal }
+import ./graph { Graph, Refusal, Rejected }
 import ./log
 import ./paths
 import ./reach { Length }
@@ -72,7 +72,7 @@ fn print_paths(graph: Graph, from: Str, to: Str, limit: Length) {
 fn commit(folder: Path, file: Path?) {
   // The whole batch is read before the store is locked, so a slow pipe holds nobody up.
   parsed = batch.parse(io.reader_or_stdin(file).read_all())
-  number = store.commit(folder, parsed.changes) catch store.Rejected { index, refusal } {
+  number = store.commit(folder, parsed.changes) catch Rejected { index, refusal } {
     fail RefusedLine { line_number: parsed.line_numbers[index], refusal }
   }
 

@@ -8,14 +8,11 @@
 import file_changes
 import file_trees
 import io
-import ./graph { Change, Graph, Refusal }
+import ./graph { Change, Graph, Rejected }
 import ./log { Head }
 
 pub data NotAStore {}
 pub data FolderInUse {}
-
-// The change at this index doesn't fit, so none of the batch was committed.
-pub data Rejected { index: Size, refusal: Refusal }
 
 // The disk failed while the head was being replaced, so the old one or the new one may last.
 pub data Uncertain { cause: io.Error }
@@ -72,9 +69,7 @@ pub fn commit(folder: Path, changes: [Change]) -> Size {
   _lock = lock(folder, shared: false)
   head = read_head(folder)
   var changed = log.recover(head, read_log(folder, head))
-  for index, change in changes {
-    changed.apply(change) catch refusal { fail Rejected { index, refusal } }
-  }
+  changed.apply_all(changes)
 
   prepare_first_log(folder, head)
   record = log.record_of(changes)

@@ -1,0 +1,73 @@
+// What a row of changes means, with no graph and no files. The claims about recovery, commits and
+// compaction are written in these terms. None of this is built into the program.
+import ./graph { Change, Graph, Kind }
+
+// For a claim about every row of changes, however long.
+pub spec data History { changes: List<Change> }
+
+// A component has the kind and text that were last put there, unless it has been deleted since.
+pub spec fn entry_in(changes: [Change], name: Str) -> (Kind, Text)? {
+  last = changes.last() else return none
+  match last {
+    :put(added, kind, text) if added == name => (kind, text)
+    :delete(deleted) if deleted == name => none
+    else => entry_in(changes[..changes.size - 1], name)
+  }
+}
+
+// A reference is there if it was linked, and hasn't since been unlinked or lost its source.
+pub spec fn refers_in(changes: [Change], from: Str, to: Str) -> Bool {
+  last = changes.last() else return false
+  match last {
+    :link(source, target) if source == from and target == to => true
+    :unlink(source, target) if source == from and target == to => false
+    :delete(deleted) if deleted == from => false
+    else => refers_in(changes[..changes.size - 1], from, to)
+  }
+}
+
+pub spec fn fits_after(earlier: [Change], change: Change) -> Bool {
+  match change {
+    :put(name, kind, _) => if entry_in(earlier, name) is some(entry) { entry.0 == kind }
+    :delete(name) => entry_in(earlier, name) is not none
+      and every source: Text { source == name or not refers_in(earlier, source, name) }
+    :link(from, to) => entry_in(earlier, from) is not none and entry_in(earlier, to) is not none
+    :unlink(from, to) => refers_in(earlier, from, to)
+  }
+}
+
+// Each change fits all that came before it.
+pub spec fn all_fit(changes: [Change]) -> Bool {
+  last = changes.last() else return true
+  all_fit(changes[..changes.size - 1]) and fits_after(changes[..changes.size - 1], last)
+}
+
+// The changes all fit, and the graph has just the components and references that they leave.
+pub spec fn builds(changes: [Change], graph: Graph) -> Bool {
+  all_fit(changes)
+    and (every name: Text { graph.entry(name) == entry_in(changes, name) })
+    and every from: Text, to: Text { graph.refers(from, to) == refers_in(changes, from, to) }
+}
+
+pub proof fn start_fits(changes: [Change], size: Int) {
+  require 0 <= size <= changes.size
+  claim if all_fit(changes) { all_fit(changes[..size]) }
+  decreases changes.size
+
+  if size < changes.size { start_fits(changes[..changes.size - 1], size) }
+}
+
+// So `Graph.apply` does to a graph what one more change does to its history.
+pub proof fn one_more(earlier: [Change], change: Change, before: Graph, after: Graph) {
+  require builds(earlier, before)
+  claim all_fit(earlier + [change]) == before.accepts(change)
+  claim if before.accepts(change)
+      and (every name: Text { after.entry(name) == before.entry_after(change, name) })
+      and (every from: Text, to: Text {
+        after.refers(from, to) == before.refers_after(change, from, to)
+      }) {
+    builds(earlier + [change], after)
+  }
+
+  prove (earlier + [change])[..earlier.size] == earlier
+}
