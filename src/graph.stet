@@ -1,6 +1,6 @@
 // A prototype's components and the references between them, in memory. Both a new batch and
 // recovery change a graph only through `Graph.apply`, so they keep the same rules.
-import ./history { History, all_fit, builds }
+import ./history { History, all_fit, builds, entry_in, refers_in }
 
 pub type Kind = card | rule
 
@@ -241,14 +241,43 @@ fn Graph.unlink(edit self, from: Str, to: Str) {
 
 // Returns changes that build this graph from an empty one, in order of their names.
 pub fn Graph.as_changes(self) -> List<Change> {
+  claim builds(result, self)
+
   names = @components.keys().sorted()
   var changes = List<Change>()
-  for name in names {
+  for done, name in names {
+    invariant all_fit(changes)
+    invariant every other: Text {
+      entry_in(changes, other) == if names[..done].has(other) { @entry(other) } else { none }
+    }
+
+    invariant every from: Text, to: Text { not refers_in(changes, from, to) }
+
+    spec before = changes
     changes.push(:put(name, @components[name].kind, @components[name].text))
+    prove changes[..changes.size - 1] == before
   }
 
-  for from in names {
-    for to in @components[from].outgoing.keys().sorted() { changes.push(:link(from, to)) }
+  for done, from in names {
+    invariant all_fit(changes) and every name: Text { entry_in(changes, name) == @entry(name) }
+    invariant every source: Text, target: Text {
+      refers_in(changes, source, target) == (names[..done].has(source) and @refers(source, target))
+    }
+
+    targets = @components[from].outgoing.keys().sorted()
+    for linked, to in targets {
+      invariant all_fit(changes) and every name: Text { entry_in(changes, name) == @entry(name) }
+      invariant every source: Text, target: Text {
+        refers_in(changes, source, target)
+          == ((names[..done].has(source) and @refers(source, target))
+            or (source == from and targets[..linked].has(target)))
+      }
+
+      spec before = changes
+      prove @refers(from, to) and @has(to)
+      changes.push(:link(from, to))
+      prove changes[..changes.size - 1] == before
+    }
   }
 
   changes
