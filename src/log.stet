@@ -6,6 +6,7 @@
 import bytes { Bytes }
 import crc
 import ./graph { Change, Graph }
+import ./history { all_fit, builds }
 
 pub data Head {
   batches: Size = 0,        // how many have ever been committed
@@ -21,6 +22,24 @@ Head is Bytes { is_saved = true }
 data Record { changes: List<Change> }
 
 Record is Bytes { is_saved = true }
+
+// For a claim about every row of records, however long.
+spec data Batches { records: List<Record> }
+
+spec fn bytes_of(records: [Record]) -> [u8] { records.flat_map(record => bytes.written(record)) }
+spec fn changes_in(records: [Record]) -> [Change] { records.flat_map(record => record.changes) }
+
+// The log has all of the committed part, and that matches the checksum.
+pub spec fn Head.matches(self, log: [u8]) -> Bool {
+  @size <= log.size and crc.crc64_of(0, log[..@size]) == @checksum
+}
+
+// The committed part is just these records. This says nothing of what lies past it.
+spec fn Head.commits(self, log: [u8], records: [Record]) -> Bool {
+  @matches(log)
+    and log[..@size] == bytes_of(records)
+    and every record in records { bytes.fits(record) }
+}
 
 pub table Damage | message: Str {
   lost_head      | "its head file is missing"
@@ -77,15 +96,103 @@ pub fn Head.is_due_for_compaction(self) -> Bool { @size > 2 * @snapshot_size + s
 
 // Builds the graph of the committed batches. It never looks past them.
 pub fn recover(head: Head, log: [u8]) -> Graph {
+  claim if succeeds { head.matches(log) }
+  claim every batches: Batches {
+    if head.commits(log, batches.records) {
+      if succeeds {
+        builds(changes_in(batches.records), result)
+      } else {
+        not all_fit(changes_in(batches.records))
+      }
+    }
+  }
+
   if log.size < head.size { fail Damage.short_log }
   committed = log[..head.size]
   if crc.crc64(0, committed) != head.checksum { fail Damage.bad_checksum }
 
   var recovered = Graph.new(), at = 0
+  spec var count = 0
   while at < committed.size {
+    invariant count >= 0
+    invariant every batches: Batches {
+      if head.commits(log, batches.records) {
+        count <= batches.records.size
+          and at == bytes_of(batches.records[..count]).size
+          and builds(changes_in(batches.records[..count]), recovered)
+      }
+    }
+
+    spec start = at
+    spec before = recovered
+    prove every batches: Batches {
+      if head.commits(log, batches.records) {
+        count < batches.records.size
+          and at + bytes.written(batches.records[count]).size <= committed.size
+          and committed[at..at + bytes.written(batches.records[count]).size]
+            == bytes.written(batches.records[count])
+          and bytes.fits(batches.records[count])
+      }
+    } by {
+      record_at(batches.records, count)
+    }
+
     record = bytes.try_decode_at<Record>(committed, edit at) else fail Damage.bad_record
-    recovered.apply_all(record.changes) catch _ { fail Damage.refused_record }
+    prove every batches: Batches {
+      if head.commits(log, batches.records) {
+        record == batches.records[count] and at == bytes_of(batches.records[..count + 1]).size
+      }
+    } by {
+      record_at(batches.records, count)
+    }
+
+    recovered.apply_all(record.changes) catch _ {
+      prove every batches: Batches {
+        if head.commits(log, batches.records) { not all_fit(changes_in(batches.records)) }
+      } by {
+        record_at(batches.records, count)
+        past = history.History { changes: changes_in(batches.records[..count]) }
+        prove builds(past.changes, before)
+        prove not all_fit(past.changes + record.changes)
+        history.start_fits(changes_in(batches.records), past.changes.size + record.changes.size)
+      }
+
+      fail Damage.refused_record
+    }
+
+    prove every batches: Batches {
+      if head.commits(log, batches.records) {
+        builds(changes_in(batches.records[..count + 1]), recovered)
+      }
+    } by {
+      record_at(batches.records, count)
+      past = history.History { changes: changes_in(batches.records[..count]) }
+      prove builds(past.changes, before)
+      prove builds(past.changes + record.changes, recovered)
+    }
+
+    spec count += 1
+  }
+
+  prove every batches: Batches {
+    if head.commits(log, batches.records) { count == batches.records.size }
+  } by {
+    record_at(batches.records, count)
   }
 
   recovered
+}
+
+// Where one record lies among the bytes and the changes of them all.
+proof fn record_at(records: [Record], count: Int) {
+  require 0 <= count <= records.size
+  claim if count == records.size { records[..count] == records }
+  claim if count < records.size {
+    bytes.written(records[count]).size > 0
+      and bytes_of(records[..count + 1])
+        == bytes_of(records[..count]) + bytes.written(records[count])
+      and bytes_of(records) == bytes_of(records[..count + 1]) + bytes_of(records[count + 1..])
+      and changes_in(records[..count + 1]) == changes_in(records[..count]) + records[count].changes
+      and changes_in(records) == changes_in(records[..count + 1]) + changes_in(records[count + 1..])
+  }
 }
