@@ -71,3 +71,11 @@ pub proof fn one_more(earlier: [Change], change: Change, before: Graph, after: G
 
   prove (earlier + [change])[..earlier.size] == earlier
 }
+
+// Both rows of changes fit, and they leave the same components and references.
+pub spec fn are_alike(first: [Change], second: [Change]) -> Bool {
+  all_fit(first)
+    and all_fit(second)
+    and (every name: Text { entry_in(first, name) == entry_in(second, name) })
+    and every from: Text, to: Text { refers_in(first, from, to) == refers_in(second, from, to) }
+}

@@ -5,8 +5,8 @@
 // size was never acknowledged, and everything before it has to match the head's checksum.
 import bytes { Bytes }
 import crc
-import ./graph { Change, Graph }
-import ./history { all_fit, builds }
+import ./graph { Change, Graph, Rejected }
+import ./history { History, all_fit, are_alike, builds }
 
 pub data Head {
   batches: Size = 0,        // how many have ever been committed
@@ -41,6 +41,21 @@ spec fn Head.commits(self, log: [u8], records: [Record]) -> Bool {
     and every record in records { bytes.fits(record) }
 }
 
+// The committed batches come to the same as these changes. After a compaction they're fewer.
+pub spec fn Head.holds(self, log: [u8], changes: [Change]) -> Bool {
+  any batches: Batches {
+    @commits(log, batches.records) and are_alike(changes_in(batches.records), changes)
+  }
+}
+
+// Whatever a crash has left in its log, a new store is empty.
+pub proof fn new_store_is_empty(log: [u8]) {
+  claim Head {}.holds(log, [])
+
+  batches = Batches { records: [] }
+  prove Head {}.commits(log, batches.records) and are_alike(changes_in(batches.records), [])
+}
+
 pub table Damage | message: Str {
   lost_head      | "its head file is missing"
   bad_head       | "its head file is corrupt, or from a newer version"
@@ -66,7 +81,11 @@ pub fn decode_head(file: [u8]) -> Head {
   bytes.try_decode<Head>(body) else fail Damage.bad_head
 }
 
-pub fn record_of(changes: [Change]) -> List<u8> { bytes.encode(Record { changes }) }
+pub fn record_of(changes: [Change]) -> List<u8> {
+  claim bytes.spells(result, Record { changes })
+
+  bytes.encode(Record { changes })
+}
 
 // Returns the head that commits one more batch at the end of the log.
 pub fn Head.with_record(self, record: [u8]) -> Head {
@@ -105,6 +124,10 @@ pub fn recover(head: Head, log: [u8]) -> Graph {
         not all_fit(changes_in(batches.records))
       }
     }
+  }
+
+  claim every past: History {
+    if head.holds(log, past.changes) { succeeds and builds(past.changes, result) }
   }
 
   if log.size < head.size { fail Damage.short_log }
@@ -151,7 +174,7 @@ pub fn recover(head: Head, log: [u8]) -> Graph {
         if head.commits(log, batches.records) { not all_fit(changes_in(batches.records)) }
       } by {
         record_at(batches.records, count)
-        past = history.History { changes: changes_in(batches.records[..count]) }
+        past = History { changes: changes_in(batches.records[..count]) }
         prove builds(past.changes, before)
         prove not all_fit(past.changes + record.changes)
         history.start_fits(changes_in(batches.records), past.changes.size + record.changes.size)
@@ -166,7 +189,7 @@ pub fn recover(head: Head, log: [u8]) -> Graph {
       }
     } by {
       record_at(batches.records, count)
-      past = history.History { changes: changes_in(batches.records[..count]) }
+      past = History { changes: changes_in(batches.records[..count]) }
       prove builds(past.changes, before)
       prove builds(past.changes + record.changes, recovered)
     }
@@ -181,6 +204,135 @@ pub fn recover(head: Head, log: [u8]) -> Graph {
   }
 
   recovered
+}
+
+// What a commit or a compaction writes: a record for the log that `head` names, and then `head`.
+// If `starts_log`, that's a new log. Otherwise the record follows the old one's committed part.
+pub data Update { head: Head, record: List<u8>, starts_log: Bool }
+
+// Once it's written to a store that had this head and log, the store holds these changes.
+pub spec fn Update.leaves(self, head: Head, log: [u8], changes: [Change]) -> Bool {
+  if @starts_log {
+    @head.generation > head.generation and @head.holds(@record, changes)
+  } else {
+    @head.generation == head.generation
+      and head.size <= log.size
+      and @head.holds(log[..head.size] + @record, changes)
+  }
+}
+
+// Checks a batch against the store, and returns what to write to commit it.
+pub fn plan_commit(head: Head, log: [u8], changes: [Change]) -> Update {
+  claim if succeeds { result.head.batches == head.batches + 1 }
+  claim every past: History {
+    if head.holds(log, past.changes) {
+      if succeeds {
+        result.leaves(head, log, past.changes + changes)
+      } else {
+        fails Rejected(_) and not all_fit(past.changes + changes)
+      }
+    }
+  }
+
+  var graph = recover(head, log)
+  spec before = graph
+  graph.apply_all(changes)
+
+  record = record_of(changes)
+  next = head.with_record(record)
+  if next.is_due_for_compaction() { return snapshot_of(next, graph) }
+
+  prove every past: History {
+    if head.holds(log, past.changes) {
+      next.holds(log[..head.size] + record, past.changes + changes)
+    }
+  } by {
+    prove builds(past.changes + changes, graph)
+    prove every batches: Batches {
+      if head.commits(log, batches.records) {
+        next.holds(log[..head.size] + record, past.changes + changes)
+      }
+    } by {
+      stored = History { changes: changes_in(batches.records) }
+      prove builds(stored.changes, before)
+      prove builds(stored.changes + changes, graph)
+      record_added(
+        head,
+        log,
+        batches.records,
+        Record { changes },
+        next,
+        graph,
+        past.changes + changes,
+      )
+    }
+  }
+
+  Update { head: next, record, starts_log: false }
+}
+
+// Returns what to write to replace the log with one that has only what the store holds now.
+pub fn plan_compaction(head: Head, log: [u8]) -> Update {
+  claim if succeeds { result.starts_log and result.head.batches == head.batches }
+  claim every past: History {
+    if head.holds(log, past.changes) { succeeds and result.leaves(head, log, past.changes) }
+  }
+
+  snapshot_of(head, recover(head, log))
+}
+
+fn snapshot_of(head: Head, graph: Graph) -> Update {
+  claim result.starts_log
+    and result.head.generation > head.generation
+    and result.head.batches == head.batches
+  claim every past: History {
+    if builds(past.changes, graph) { result.head.holds(result.record, past.changes) }
+  }
+
+  changes = graph.as_changes()
+  record = record_of(changes)
+  next = head.with_snapshot(record)
+  prove every past: History {
+    if builds(past.changes, graph) { next.holds(record, past.changes) }
+  } by {
+    record_added(Head {}, [], [], Record { changes }, next, graph, past.changes)
+  }
+
+  Update { head: next, record, starts_log: true }
+}
+
+// A head that takes in one more record commits the old ones and then that one.
+proof fn record_added(
+  head: Head,
+  log: [u8],
+  records: [Record],
+  record: Record,
+  next: Head,
+  graph: Graph,
+  changes: [Change],
+) {
+  require head.commits(log, records), bytes.fits(record)
+  require next.size == head.size + bytes.written(record).size
+  require next.checksum == crc.crc64_of(head.checksum, bytes.written(record))
+  require builds(changes_in(records) + record.changes, graph), builds(changes, graph)
+  claim next.holds(log[..head.size] + bytes.written(record), changes)
+
+  checksum_continues(log[..head.size], bytes.written(record))
+  batches = Batches { records: records + [record] }
+  prove bytes_of(batches.records) == bytes_of(records) + bytes.written(record)
+  prove changes_in(batches.records) == changes_in(records) + record.changes
+  prove next.commits(log[..head.size] + bytes.written(record), batches.records)
+  prove are_alike(changes_in(batches.records), changes)
+}
+
+proof fn checksum_continues(first: [u8], second: [u8]) {
+  claim crc.crc64_of(crc.crc64_of(0, first), second) == crc.crc64_of(0, first + second)
+  decreases second.size
+
+  if second.size > 0 {
+    checksum_continues(first, second[..second.size - 1])
+    prove (first + second)[..first.size + second.size - 1] == first + second[..second.size - 1]
+  }
 }
 
 // Where one record lies among the bytes and the changes of them all.

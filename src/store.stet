@@ -9,7 +9,7 @@ import file_changes
 import file_trees
 import io
 import ./graph { Change, Graph, Rejected }
-import ./log { Head }
+import ./log { Head, Update }
 
 pub data NotAStore {}
 pub data FolderInUse {}
@@ -68,31 +68,39 @@ pub fn commit(folder: Path, changes: [Change]) -> Size {
 
   _lock = lock(folder, shared: false)
   head = read_head(folder)
-  var changed = log.recover(head, read_log(folder, head))
-  changed.apply_all(changes)
-
-  prepare_first_log(folder, head)
-  record = log.record_of(changes)
-  var next = head.with_record(record)
-  if next.is_due_for_compaction() {
-    next = start_log(folder, next, changed)
-  } else {
-    append(folder, head, record)
-  }
-
-  publish(folder, next)
-  next.batches
+  update = log.plan_commit(head, read_log(folder, head), changes)
+  write(folder, head, update)
+  update.head.batches
 }
 
 // Replaces the log with one that has only what the store holds now.
 pub fn compact(folder: Path) {
-  claim before publish(_, next) { last start_log returned started and started == next }
+  claim before publish(_, next) { last start_log(_, started, _) returned _ and started == next }
 
   _lock = lock(folder, shared: false)
   head = read_head(folder)
-  graph = log.recover(head, read_log(folder, head))
+  write(folder, head, log.plan_compaction(head, read_log(folder, head)))
+}
+
+// Writes an update to a store that has this head.
+fn write(folder: Path, head: Head, update: Update) {
+  claim before publish(_, next) {
+    next == update.head
+      and if update.starts_log {
+        start_log(folder, next, update.record) returned _
+      } else {
+        append(folder, head, update.record) returned _
+      }
+  }
+
   prepare_first_log(folder, head)
-  publish(folder, start_log(folder, head, graph))
+  if update.starts_log {
+    start_log(folder, update.head, update.record)
+  } else {
+    append(folder, head, update.record)
+  }
+
+  publish(folder, update.head)
 }
 
 // It's damage if a folder has a log, and lacks the head or the head's own log. So that no crash can
@@ -117,16 +125,13 @@ fn append(folder: Path, head: Head, record: [u8]) {
   file.sync()
 }
 
-// Writes a graph as the next generation's log, and returns the head that would switch to it.
-fn start_log(folder: Path, head: Head, graph: Graph) -> Head {
+// Writes the next generation's log, which counts for nothing until its head is saved.
+fn start_log(folder: Path, next: Head, snapshot: [u8]) {
   claim if succeeds {
     any io.save(_, _, durable) returned _ { durable }
   }
 
-  snapshot = log.record_of(graph.as_changes())
-  next = head.with_snapshot(snapshot)
   io.save(log_path(folder, next), snapshot)
-  next
 }
 
 fn publish(folder: Path, head: Head) {
