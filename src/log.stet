@@ -70,6 +70,8 @@ const checksum_size = 8
 const slack_size = 64 * 1024  // A log this small isn't worth compacting.
 
 pub fn Head.encoded(self) -> List<u8> {
+  claim decode_head(result) == self
+
   body = bytes.encode(self)
   concat([crc.crc64(0, body).le_bytes(), body])
 }

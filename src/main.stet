@@ -13,6 +13,24 @@ import ./store
 // A batch is acknowledged only once the store has committed it.
 claim before acknowledge(number) { last store.commit returned committed and committed == number }
 
+// The batch that's committed is the whole of the one that was read.
+claim before store.commit(_, changes) {
+  last batch.parse returned parsed and parsed.changes == changes
+}
+
+// No command writes to a store unless it has recovered it, or found that it has no log.
+claim before store.write(folder, head, _) {
+  last store.read_log(folder, head) returned found
+    and head.matches(found)
+    and log.recover(head, found) returned _
+}
+
+claim before store.publish(folder, _) {
+  log.recover returned _ or store.has_a_log(folder) returned false
+}
+
+claim never uses files except [files.read, io.lock, io.make_folders, store.write, store.publish]
+
 // Keeps a card game's cards and rules, and the references between them.
 data Options { store: cli.File, command: Command }
 

@@ -9,6 +9,7 @@ import file_changes
 import file_trees
 import io
 import ./graph { Change, Graph, Rejected }
+import ./history { History, builds }
 import ./log { Head, Update }
 
 pub data NotAStore {}
@@ -22,12 +23,20 @@ pub data Contents { batches: Size, graph: Graph }
 fn head_path(folder: Path) -> Path { "{folder}/head" }
 fn log_name(head: Head) -> Text { "log.{head.generation}" }
 fn log_path(folder: Path, head: Head) -> Path { "{folder}/{log_name(head)}" }
-fn is_log_name(name: [u8]) -> Bool { name.strip_prefix("log.")?.to_u64() is not none }
+fn is_log_name(name: Str) -> Bool { name.strip_prefix("log.")?.to_u64() is not none }
 fn has_a_log(folder: Path) -> Bool { io.list_names(folder).any(name => is_log_name(name)) }
 
 // Makes an empty store. If the folder is a store already, its contents stay as they are, and
 // if it's a damaged one, so do its files.
 pub fn create(folder: Path) {
+  claim before publish(to, head) {
+    to == folder
+      and ((last read_head(folder) returned read and read == head and log.recover(head) returned _)
+        or (head == Head {}
+          and io.exists(head_path(folder)) returned false
+          and has_a_log(folder) returned false))
+  }
+
   io.make_folders(folder)
   _lock = lock(folder, shared: false)
   if io.exists(head_path(folder)) or has_a_log(folder) {
@@ -46,6 +55,15 @@ pub fn create(folder: Path) {
 
 pub fn open(folder: Path) -> Contents {
   claim never uses files except [files.read, io.lock]
+  claim if succeeds {
+    last read_head(folder) returned head
+      and last read_log(folder, head) returned found
+      and head.matches(found)
+      and result.batches == head.batches
+      and every past: History {
+        if head.holds(found, past.changes) { builds(past.changes, result.graph) }
+      }
+  }
 
   held = lock(folder, shared: true)
   head = read_head(folder)
@@ -66,6 +84,14 @@ pub fn commit(folder: Path, changes: [Change]) -> Size {
     append never called and start_log never called and publish never called
   }
 
+  claim before write(to, head, update) {
+    to == folder
+      and update.head.batches == head.batches + 1
+      and adds_just(folder, head, update, changes)
+  }
+
+  claim write.calls.size <= 1 and if succeeds { write returned _ }
+
   _lock = lock(folder, shared: false)
   head = read_head(folder)
   update = log.plan_commit(head, read_log(folder, head), changes)
@@ -76,16 +102,37 @@ pub fn commit(folder: Path, changes: [Change]) -> Size {
 // Replaces the log with one that has only what the store holds now.
 pub fn compact(folder: Path) {
   claim before publish(_, next) { last start_log(_, started, _) returned _ and started == next }
+  claim before write(to, head, update) {
+    to == folder and update.head.batches == head.batches and adds_just(folder, head, update, [])
+  }
 
   _lock = lock(folder, shared: false)
   head = read_head(folder)
   write(folder, head, log.plan_compaction(head, read_log(folder, head)))
 }
 
+// The update adds these changes, and nothing else, to what the store was just found to hold.
+spec fn adds_just(folder: Path, head: Head, update: Update, changes: [Change]) -> Bool {
+  last read_head(folder) returned read
+    and read == head
+    and last read_log(folder, head) returned found
+    and every past: History {
+      if head.holds(found, past.changes) { update.leaves(head, found, past.changes + changes) }
+    }
+}
+
 // Writes an update to a store that has this head.
 fn write(folder: Path, head: Head, update: Update) {
-  claim before publish(_, next) {
-    next == update.head
+  claim if succeeds { last publish(_, saved) returned _ and saved == update.head }
+  claim never uses files except [prepare_first_log, append, start_log, publish]
+  claim append.calls.size + start_log.calls.size <= 1
+  claim before prepare_first_log(to, found) {
+    to == folder and found == head and append never called and start_log never called
+  }
+
+  claim before publish(to, next) {
+    to == folder
+      and next == update.head
       and if update.starts_log {
         start_log(folder, next, update.record) returned _
       } else {
@@ -106,6 +153,9 @@ fn write(folder: Path, head: Head, update: Update) {
 // It's damage if a folder has a log, and lacks the head or the head's own log. So that no crash can
 // look like that, both are made durable before a new store gets any other file.
 fn prepare_first_log(folder: Path, head: Head) {
+  // It empties no log that has a committed batch.
+  claim before io.save(path, _, _) { path == log_path(folder, head) and head.size == 0 }
+
   if head.size > 0 { return }
   io.sync(folder)  // Its `init` may have been killed too soon for this.
   io.save(log_path(folder, head), [])
@@ -113,7 +163,9 @@ fn prepare_first_log(folder: Path, head: Head) {
 
 // Writes a record after the committed ones, in place of anything that a crash left there.
 fn append(folder: Path, head: Head, record: [u8]) {
-  claim before io.Appender.cut_to(_, size) { size == head.size }
+  claim before io.open_appender(path, _, _, _) { path == log_path(folder, head) }
+  claim before io.Appender.add(_, data) { data == record and io.Appender.add never called }
+  claim before io.Appender.cut_to(_, size) { size == head.size and io.Appender.add never called }
   claim if succeeds { io.Appender.add returned _ and io.Appender.sync returned _ }
   claim before io.Appender.add(_, _) {
     io.Appender.cut_to returned _ and io.Appender.sync never called
@@ -127,6 +179,7 @@ fn append(folder: Path, head: Head, record: [u8]) {
 
 // Writes the next generation's log, which counts for nothing until its head is saved.
 fn start_log(folder: Path, next: Head, snapshot: [u8]) {
+  claim before io.save(path, data, _) { path == log_path(folder, next) and data == snapshot }
   claim if succeeds {
     any io.save(_, _, durable) returned _ { durable }
   }
@@ -135,12 +188,15 @@ fn start_log(folder: Path, next: Head, snapshot: [u8]) {
 }
 
 fn publish(folder: Path, head: Head) {
+  claim before io.save(path, data, _) { path == head_path(folder) and data == head.encoded() }
   claim if succeeds {
     any io.save(_, _, durable) returned _ { durable }
   }
 
   // Until this save, a power cut could bring back an older head, which would need its own log.
   claim before io.remove(_, _) { io.save returned _ }
+  claim before remove_log(_, name) { is_log_name(name) and name != log_name(head) }
+  claim never uses files except [files.read, io.save, remove_log, file_changes.remove_temps]
 
   io.save(head_path(folder), head.encoded()) catch cause { fail Uncertain { cause } }
   remove_leftovers(folder, head) catch e {
@@ -151,11 +207,13 @@ fn publish(folder: Path, head: Head) {
 // Removes the logs that compaction has replaced, and the files that a crash left unfinished.
 fn remove_leftovers(folder: Path, head: Head) {
   for name in io.list_names(folder) {
-    if is_log_name(name) and name != log_name(head) { io.remove("{folder}/{name}") }
+    if is_log_name(name) and name != log_name(head) { remove_log(folder, name) }
   }
 
   _ = file_changes.remove_temps(folder)
 }
+
+fn remove_log(folder: Path, name: Str) { io.remove("{folder}/{name}") }
 
 fn lock(folder: Path, shared: Bool) -> io.Lock {
   io.lock("{folder}/", shared: shared) catch io.Error { reason: :missing | :not_folder, .. } {
@@ -164,6 +222,12 @@ fn lock(folder: Path, shared: Bool) -> io.Lock {
 }
 
 fn read_head(folder: Path) -> Head {
+  claim if succeeds {
+    last io.read(path, _) returned file
+      and path == head_path(folder)
+      and log.decode_head(file) == result
+  }
+
   file = io.read(head_path(folder)) catch io.Error { reason: :missing, .. } {
     if has_a_log(folder) { fail log.Damage.lost_head }
     fail NotAStore {}
@@ -174,6 +238,12 @@ fn read_head(folder: Path) -> Head {
 
 // A new store has no log at all. If an older one has lost its log, recovery finds it too short.
 fn read_log(folder: Path, head: Head) -> List<u8> {
+  claim before io.read(path, _) { path == log_path(folder, head) }
+  claim if succeeds {
+    (last io.read returned file and file == result)
+      or (result.is_empty() and has_a_log(folder) returned false)
+  }
+
   io.read(log_path(folder, head)) catch io.Error { reason: :missing, .. } {
     if has_a_log(folder) { fail log.Damage.stale_head }
     []
