@@ -42,6 +42,10 @@ test "a head reads back, unless it's cut short or has a flipped bit" {
 
 expect decode_head(List.filled(32, u8(0))) fails Damage.bad_head
 
+test "even under a good checksum, a head that can't be read isn't taken for a new one" {
+  expect decode_head(concat([crc.crc64(0, "junk").le_bytes(), "junk"])) fails Damage.bad_head
+}
+
 test "even under a good checksum, a reference to a missing component isn't restored" {
   expect recover(Head {}.with_record(second()), second()) fails Damage.refused_record
 }

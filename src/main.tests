@@ -4,6 +4,8 @@ import server/scenarios {
   CommandResult, check_all_or_nothing, check_concurrent, power_loss, read_file_bytes, remove_file,
   run_command, start_command, write_file,
 }
+import ./examples { Name }
+import ./model { Line, Model }
 
 const prototype = """
   rule burn Lose 1 life each turn.
@@ -113,6 +115,50 @@ test "a refused batch names its line, and none of it is kept" with scenarios {
     expect commit_text("card ice\n")
       == complaint(1, "the batch has no `end` line, so it may be cut short")
     expect run_command("game status") == printed("batches 1\ncards 2\nrules 2\nreferences 5\n")
+  })
+}
+
+type Lines = List<Line> where it.size <= 3
+type Action = commit(Lines) | link(Name, Name) | compact | init | cut_power
+type Actions = List<Action> where it.size <= 16
+
+fn commit_to_both(edit model: Model, lines: [Line]) {
+  answer = commit_text(lines.map(line => "{line.text()}\n").join("") + "end")
+  if model.commit(lines) is some(number) {
+    expect answer == printed("committed batch {number}\n")
+  } else {
+    expect answer.exit_code == 1 and answer.stdout.is_empty()
+  }
+}
+
+test "after any commands, every query agrees with a plain model" (actions: Actions) with scenarios {
+  scenarios.run(main, autostart: false, () => {
+    var model = Model()
+    expect run_command("game init") == CommandResult {}
+    commit_to_both(
+      edit model,
+      Name.all[..5].map(name => Line.put(name, if Int(name) < 3 { :card } else { :rule }, :short)),
+    )
+    for action in actions {
+      match action {
+        :commit(lines) => commit_to_both(edit model, lines)
+        :link(from, to) => commit_to_both(edit model, [:link(from, to)])
+        :compact => expect run_command("game compact") == CommandResult {}
+        :init => expect run_command("game init") == CommandResult {}
+        :cut_power => power_loss()
+      }
+
+      expect run_command("game export") == printed(model.export())
+    }
+
+    expect run_command("game status") == printed(model.status())
+    names = model.names()
+    for name in names {
+      expect run_command("game neighbors {name.name}") == printed(model.neighbors(name))
+      expect run_command("game affected {name.name}") == printed(model.affected(name))
+      expect run_command("game paths {names[0].name} {name.name} --max 3")
+        == printed(model.paths(names[0], name, 3))
+    }
   })
 }
 

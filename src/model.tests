@@ -1,0 +1,104 @@
+// A slow and obvious prototype, written from README.md, to compare the commands' output with.
+import ./examples { Name, model_paths }
+
+pub type Sort = card | rule
+pub type Wording = blank | short | other
+
+pub type Line = put(Name, Sort, Wording) | delete(Name) | link(Name, Name) | unlink(Name, Name)
+
+pub fn Line.text(self) -> Text {
+  match self {
+    :put(name, sort, :blank) => "{sort.name} {name.name}"
+    :put(name, sort, wording) => "{sort.name} {name.name} Some {wording.name} words."
+    :delete(name) => "delete {name.name}"
+    :link(from, to) => "link {from.name} {to.name}"
+    :unlink(from, to) => "unlink {from.name} {to.name}"
+  }
+}
+
+pub type Model {
+  batches: Int = 0,
+  parts: Map<Name, (Sort, Wording)> = Map(),
+  links: List<(Name, Name)> = [],
+}
+
+pub fn Model.new() -> Model { Model {} }
+
+// Returns the batch's number, or none if it's refused.
+pub fn Model.commit(edit self, lines: [Line]) -> Int? {
+  var next = copy self
+  for line in lines {
+    if not next.apply(line) { return none }
+  }
+
+  self = next
+  @batches += 1
+  @batches
+}
+
+fn Model.apply(edit self, line: Line) -> Bool {
+  match line {
+    :put(name, sort, wording) => {
+      if @parts.has(name) and @parts[name].0 != sort { return false }
+      @parts[name] = (sort, wording)
+    }
+    :delete(name) => {
+      @links.retain(link => link.0 != name)
+      if not @parts.has(name) or @links.any(link => link.1 == name) { return false }
+      @parts.swap_remove(name)
+    }
+    :link(from, to) => {
+      if not (@parts.has(from) and @parts.has(to)) { return false }
+      @links.push_unique((from, to))
+    }
+    :unlink(from, to) => {
+      if not @links.has((from, to)) { return false }
+      @links.retain(link => link != (from, to))
+    }
+  }
+
+  true
+}
+
+pub fn Model.names(self) -> List<Name> { Name.all.filter(name => @parts.has(name)) }
+
+fn Model.heading(self, name: Name) -> Text {
+  "{Line.put(name, @parts[name].0, @parts[name].1).text()}\n"
+}
+
+pub fn Model.status(self) -> Text {
+  cards = @names().count(name => @parts[name].0 is :card)
+  "batches {@batches}\ncards {cards}\nrules {@parts.size - cards}\nreferences {@links.size}\n"
+}
+
+pub fn Model.export(self) -> Text {
+  links = @links.map(((from, to)) => "link {from.name} {to.name}\n").sorted()
+  @names().map(name => @heading(name)).join("") + links.join("") + "end\n"
+}
+
+pub fn Model.neighbors(self, name: Name) -> Text {
+  var targets = "", sources = ""
+  for other in @names() {
+    if @links.has((name, other)) { targets.add("-> {@parts[other].0.name} {other.name}\n") }
+    if @links.has((other, name)) { sources.add("<- {@parts[other].0.name} {other.name}\n") }
+  }
+
+  @heading(name) + targets + sources
+}
+
+pub fn Model.paths(self, from: Name, to: Name, limit: Int) -> Text {
+  model_paths(@links, from, to, limit).map(path => "{path.join(" -> ")}\n").join("")
+}
+
+pub fn Model.affected(self, name: Name) -> Text {
+  var text = ""
+  for length in 1..Name.all.size {
+    for card in @names().filter(other => @parts[other].0 is :card) {
+      if @paths(card, name, length - 1).is_empty() and not @paths(card, name, length).is_empty() {
+        text.add("{length} {card.name}\n")
+      }
+    }
+  }
+
+  text
+}
