@@ -157,9 +157,7 @@ pub fn Graph.apply_all(edit self, changes: [Change]) {
       prove every past: History {
         if builds(past.changes, old self) { not all_fit(past.changes + changes) }
       } by {
-        history.one_more(past.changes + changes[..index], change, before, before)
-        prove (past.changes + changes)[..past.changes.size + index + 1]
-          == past.changes + changes[..index] + [change]
+        // A row of changes can't fit if its start doesn't.
         history.start_fits(past.changes + changes, past.changes.size + index + 1)
       }
 
@@ -170,7 +168,6 @@ pub fn Graph.apply_all(edit self, changes: [Change]) {
       if builds(past.changes, old self) { builds(past.changes + changes[..index + 1], self) }
     } by {
       history.one_more(past.changes + changes[..index], change, before, self)
-      prove past.changes + changes[..index + 1] == past.changes + changes[..index] + [change]
     }
   }
 }

@@ -68,8 +68,6 @@ pub proof fn one_more(earlier: [Change], change: Change, before: Graph, after: G
       }) {
     builds(earlier + [change], after)
   }
-
-  prove (earlier + [change])[..earlier.size] == earlier
 }
 
 // Both rows of changes fit, and they leave the same components and references.

@@ -49,12 +49,7 @@ pub spec fn Head.holds(self, log: [u8], changes: [Change]) -> Bool {
 }
 
 // Whatever a crash has left in its log, a new store is empty.
-pub proof fn new_store_is_empty(log: [u8]) {
-  claim Head {}.holds(log, [])
-
-  batches = Batches { records: [] }
-  prove Head {}.commits(log, batches.records) and are_alike(changes_in(batches.records), [])
-}
+pub proof fn new_store_is_empty(log: [u8]) { claim Head {}.holds(log, []) }
 
 pub table Damage | message: Str {
   lost_head      | "its head file is missing"
@@ -137,9 +132,8 @@ pub fn recover(head: Head, log: [u8]) -> Graph {
   if crc.crc64(0, committed) != head.checksum { fail Damage.bad_checksum }
 
   var recovered = Graph.new(), at = 0
-  spec var count = 0
+  spec var count = 0  // of the records that have been applied
   while at < committed.size {
-    invariant count >= 0
     invariant every batches: Batches {
       if head.commits(log, batches.records) {
         count <= batches.records.size
@@ -148,8 +142,7 @@ pub fn recover(head: Head, log: [u8]) -> Graph {
       }
     }
 
-    spec start = at
-    spec before = recovered
+    // The next bytes are those of the next record, so the reader gives just that one.
     prove every batches: Batches {
       if head.commits(log, batches.records) {
         count < batches.records.size
@@ -167,8 +160,6 @@ pub fn recover(head: Head, log: [u8]) -> Graph {
       if head.commits(log, batches.records) {
         record == batches.records[count] and at == bytes_of(batches.records[..count + 1]).size
       }
-    } by {
-      record_at(batches.records, count)
     }
 
     recovered.apply_all(record.changes) catch _ {
@@ -177,23 +168,10 @@ pub fn recover(head: Head, log: [u8]) -> Graph {
       } by {
         record_at(batches.records, count)
         past = History { changes: changes_in(batches.records[..count]) }
-        prove builds(past.changes, before)
-        prove not all_fit(past.changes + record.changes)
         history.start_fits(changes_in(batches.records), past.changes.size + record.changes.size)
       }
 
       fail Damage.refused_record
-    }
-
-    prove every batches: Batches {
-      if head.commits(log, batches.records) {
-        builds(changes_in(batches.records[..count + 1]), recovered)
-      }
-    } by {
-      record_at(batches.records, count)
-      past = History { changes: changes_in(batches.records[..count]) }
-      prove builds(past.changes, before)
-      prove builds(past.changes + record.changes, recovered)
     }
 
     spec count += 1
@@ -244,6 +222,7 @@ pub fn plan_commit(head: Head, log: [u8], changes: [Change]) -> Update {
   next = head.with_record(record)
   if next.is_due_for_compaction() { return snapshot_of(next, graph) }
 
+  // The stored records built the graph too, so with this one added they build the changed graph.
   prove every past: History {
     if head.holds(log, past.changes) {
       next.holds(log[..head.size] + record, past.changes + changes)
@@ -319,22 +298,8 @@ proof fn record_added(
   require builds(changes_in(records) + record.changes, graph), builds(changes, graph)
   claim next.holds(log[..head.size] + bytes.written(record), changes)
 
-  checksum_continues(log[..head.size], bytes.written(record))
   batches = Batches { records: records + [record] }
   prove bytes_of(batches.records) == bytes_of(records) + bytes.written(record)
-  prove changes_in(batches.records) == changes_in(records) + record.changes
-  prove next.commits(log[..head.size] + bytes.written(record), batches.records)
-  prove are_alike(changes_in(batches.records), changes)
-}
-
-proof fn checksum_continues(first: [u8], second: [u8]) {
-  claim crc.crc64_of(crc.crc64_of(0, first), second) == crc.crc64_of(0, first + second)
-  decreases second.size
-
-  if second.size > 0 {
-    checksum_continues(first, second[..second.size - 1])
-    prove (first + second)[..first.size + second.size - 1] == first + second[..second.size - 1]
-  }
 }
 
 // Where one record lies among the bytes and the changes of them all.
