@@ -51,6 +51,12 @@ pub spec fn Head.holds(self, log: [u8], changes: [Change]) -> Bool {
 // Whatever a crash has left in its log, a new store is empty.
 pub proof fn new_store_is_empty(log: [u8]) { claim Head {}.holds(log, []) }
 
+// Until its head is replaced, a store holds the same, whatever is written past the committed part.
+pub proof fn torn_write_leaves_no_trace(head: Head, log: [u8], changes: [Change], torn: [u8]) {
+  require head.holds(log, changes)
+  claim head.holds(log[..head.size] + torn, changes)
+}
+
 pub table Damage | message: Str {
   lost_head      | "its head file is missing"
   bad_head       | "its head file is corrupt, or from a newer version"
