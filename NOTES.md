@@ -32,7 +32,7 @@
   exits with 0.
 - Paths, neighbors and exports come in order of their names. `affected` has the nearest first, and
   leaves out the component itself.
-- Only `init` makes a store. On an existing store it changes nothing, and it refuses any other
+- Only `init` makes a store. On a sound store it changes nothing, and it refuses any other
   folder that has files in it.
 - A damaged store is never repaired or written to. Restore its whole folder from a copy.
 - A folder that has a `log.N` is a damaged store if it lacks `head`, or the log that `head` names.

@@ -2,7 +2,8 @@
 // records, one for each batch. The head says how much of the log is committed.
 //
 // So a crash can't be mistaken for damage, or damage for a crash: whatever lies past the head's
-// size was never acknowledged, and everything before it has to match the head's checksum.
+// size was never acknowledged, and everything before it has to match the head's checksum. Only
+// an old head that's put back beside its own log looks like a crash.
 import bytes { Bytes }
 import crc
 import ./graph { Change, Graph, Rejected }
