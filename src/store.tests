@@ -128,6 +128,13 @@ test "a commit removes what a killed compaction left, and nothing of the user's"
   expect io.list_names("game") == ["head", "log.0", "log.txt", "notes"]
 }
 
+test "a playtest's dated log outlasts a commit" {
+  store_with_burn()
+  io.save("game/log.20270106", "Ann won in six turns.")
+  _ = commit("game", fireball())
+  expect io.list_names("game") == ["head", "log.0", "log.20270106"]
+}
+
 test "a damaged store isn't compacted" {
   store_with_burn()
   Fs.files["game/log.0"][9] ^= 1
