@@ -195,7 +195,13 @@ fn publish(folder: Path, head: Head) {
 
   // Until this save, a power cut could bring back an older head, which would need its own log.
   claim before io.remove(_, _) { io.save returned _ }
-  claim before remove_log(_, name) { is_log_name(name) and name != log_name(head) }
+
+  // It removes only a log that this store has replaced, or that a killed compaction had begun.
+  claim before remove_log(_, name) {
+    name != log_name(head)
+      and any generation in 0..=head.generation + 1 { name == "log.{generation}" }
+  }
+
   claim never uses files except [files.read, io.save, remove_log, file_changes.remove_temps]
 
   io.save(head_path(folder), head.encoded()) catch cause { fail Uncertain { cause } }

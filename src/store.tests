@@ -135,6 +135,33 @@ test "a playtest's dated log outlasts a commit" {
   expect io.list_names("game") == ["head", "log.0", "log.20270106"]
 }
 
+type Few = Int where 0 <= it <= 3
+type Writer = create | commit | compact
+
+test "no change touches a file that the store can't have written" (
+  compactions: Few,
+  writer: Writer,
+  number: Int,
+  width: Few,
+  ending: Few,
+) {
+  store_with_burn()
+  for _ in 0..compactions { compact("game") }
+
+  // A killed compaction may have written the log after the current one, but none later.
+  name = "log.{number.zero_pad(width)}{["", "", ".bak", "~"][ending]}"
+  if List.filled_by(compactions + 2, n => "log.{n}").has(name) { return }
+
+  io.save("game/{name}", "mine")
+  match writer {
+    :create => create("game")
+    :commit => _ = commit("game", fireball())
+    :compact => compact("game")
+  }
+
+  expect Fs.files.get("game/{name}") == "mine".bytes
+}
+
 test "a damaged store isn't compacted" {
   store_with_burn()
   Fs.files["game/log.0"][9] ^= 1
