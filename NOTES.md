@@ -36,6 +36,8 @@
   folder that has files in it.
 - A damaged store is never repaired or written to. Restore its whole folder from a copy.
 - A folder that has a `log.N` is a damaged store if it lacks `head`, or the log that `head` names.
+- In a store's folder, `log.0`, `log.1` and so on, up to one past the current log, are the store's
+  own, and a change removes those that it doesn't need. It leaves other files, such as `log.007`.
 - A commit compacts the log once that's over twice its size at the last compaction, plus 64 KiB.
   That needs room for a second copy of the store.
 - If a replaced log can't be removed, the change still succeeds, with a warning. The next change

@@ -23,8 +23,16 @@ pub data Contents { batches: Size, graph: Graph }
 fn head_path(folder: Path) -> Path { "{folder}/head" }
 fn log_name(head: Head) -> Text { "log.{head.generation}" }
 fn log_path(folder: Path, head: Head) -> Path { "{folder}/{log_name(head)}" }
-fn is_log_name(name: Str) -> Bool { name.strip_prefix("log.")?.to_u64() is not none }
-fn has_a_log(folder: Path) -> Bool { io.list_names(folder).any(name => is_log_name(name)) }
+
+// Returns none unless a store spells a log's name just this way, so log.007 isn't a log.
+fn generation_of(name: Str) -> Size? {
+  generation = try Size.of(try name.strip_prefix("log.")?.to_int())
+  if name == "log.{generation}" { generation } else { none }
+}
+
+fn has_a_log(folder: Path) -> Bool {
+  io.list_names(folder).any(name => generation_of(name) is not none)
+}
 
 // Makes an empty store. If the folder is a store already, its contents stay as they are, and
 // if it's a damaged one, so do its files.
@@ -40,7 +48,7 @@ pub fn create(folder: Path) {
   io.make_folders(folder)
   _lock = lock(folder, shared: false)
   if io.exists(head_path(folder)) or has_a_log(folder) {
-    // Saving a head removes every other log, so it has to be the head of a sound store.
+    // Saving a head removes other logs, so it has to be the head of a sound store.
     head = read_head(folder)
     _ = log.recover(head, read_log(folder, head))
 
@@ -213,7 +221,8 @@ fn publish(folder: Path, head: Head) {
 // Removes the logs that compaction has replaced, and the files that a crash left unfinished.
 fn remove_leftovers(folder: Path, head: Head) {
   for name in io.list_names(folder) {
-    if is_log_name(name) and name != log_name(head) { remove_log(folder, name) }
+    generation = generation_of(name) else continue
+    if generation <= head.generation + 1 and name != log_name(head) { remove_log(folder, name) }
   }
 
   _ = file_changes.remove_temps(folder)

@@ -89,6 +89,16 @@ test "creating a store again keeps what's in it, even if it has lost its head" {
   expect create("game") fails log.Damage.lost_head
 }
 
+test "a file that's only named like a log doesn't make a folder a damaged store" {
+  create("game")
+  io.save("game/log.001", "mine")
+  expect commit("game", burn()) == 1
+
+  Fs.files["notes/log.001"] = []
+  expect open("notes") fails NotAStore {}
+  expect create("notes") fails FolderInUse {}
+}
+
 test "a commit doesn't create a store" {
   expect commit("typo", burn()) fails NotAStore {}
   expect not io.exists("typo")
@@ -138,7 +148,7 @@ test "a playtest's dated log outlasts a commit" {
 type Few = Int where 0 <= it <= 3
 type Writer = create | commit | compact
 
-test "no change touches a file that the store can't have written" (
+test "no change touches a file whose name isn't one of the store's own" (
   compactions: Few,
   writer: Writer,
   number: Int,
@@ -148,9 +158,10 @@ test "no change touches a file that the store can't have written" (
   store_with_burn()
   for _ in 0..compactions { compact("game") }
 
-  // A killed compaction may have written the log after the current one, but none later.
+  // The store's own names go up to the log after the current one, which a compaction may begin.
+  current = compactions + if writer is :compact { 1 } else { 0 }
   name = "log.{number.zero_pad(width)}{["", "", ".bak", "~"][ending]}"
-  if List.filled_by(compactions + 2, n => "log.{n}").has(name) { return }
+  if List.filled_by(current + 2, n => "log.{n}").has(name) { return }
 
   io.save("game/{name}", "mine")
   match writer {
