@@ -1,4 +1,6 @@
+import file_details
 import system { FakeDisk }
+import unix
 
 with Fs, Disk, FileInfo, FileControl = FakeDisk.new()
 
@@ -171,6 +173,17 @@ test "no change touches a file whose name isn't one of the store's own" (
   }
 
   expect Fs.files.get("game/{name}") == "mine".bytes
+}
+
+fn details_of(path: Path) -> unix.Metadata {
+  file_details.metadata(path, true) else panic("there's no such file")
+}
+
+test "a private log is still private after a compaction" {
+  store_with_burn()
+  file_details.chmod("game/log.0", 0o600)
+  compact("game")
+  expect details_of("game/log.1").mode == 0o600
 }
 
 test "a damaged store isn't compacted" {
