@@ -148,7 +148,16 @@ test "a playtest's dated log outlasts a commit" {
 }
 
 type Few = Int where 0 <= it <= 3
-type Writer = create | commit | compact
+type Writer = create | commit | compacting_commit | compact
+
+fn Writer.run(self) {
+  match self {
+    :create => create("game")
+    :commit => _ = commit("game", burn())
+    :compacting_commit => _ = commit("game", long_rule())
+    :compact => compact("game")
+  }
+}
 
 test "no change touches a file whose name isn't one of the store's own" (
   compactions: Few,
@@ -161,17 +170,12 @@ test "no change touches a file whose name isn't one of the store's own" (
   for _ in 0..compactions { compact("game") }
 
   // The store's own names go up to the log after the current one, which a compaction may begin.
-  current = compactions + if writer is :compact { 1 } else { 0 }
+  current = compactions + if writer is :compacting_commit | :compact { 1 } else { 0 }
   name = "log.{number.zero_pad(width)}{["", "", ".bak", "~"][ending]}"
   if List.filled_by(current + 2, n => "log.{n}").has(name) { return }
 
   io.save("game/{name}", "mine")
-  match writer {
-    :create => create("game")
-    :commit => _ = commit("game", fireball())
-    :compact => compact("game")
-  }
-
+  writer.run()
   expect Fs.files.get("game/{name}") == "mine".bytes
 }
 
@@ -184,6 +188,34 @@ test "a private log is still private after a compaction" {
   file_details.chmod("game/log.0", 0o600)
   compact("game")
   expect details_of("game/log.1").mode == 0o600
+}
+
+type Writers = List<Writer> where it.size <= 4
+type OthersMode = Int where 0 <= it <= 0o77
+
+test "whatever changes a store, its files keep the access that they were given" (
+  earlier: Writers,
+  later: Writers,
+  others_mode: OthersMode,
+  user: Few,
+  group: Few,
+) {
+  create("game")
+  for writer in earlier { writer.run() }
+
+  mode = 0o600 | others_mode
+  for name in io.list_names("game") {
+    file_details.chown("game/{name}", user, group)
+    file_details.chmod("game/{name}", mode)
+  }
+
+  for writer in later {
+    writer.run()
+    for name in io.list_names("game") {
+      details = details_of("game/{name}")
+      expect (details.mode, details.user, details.group) == (mode, user, group)
+    }
+  }
 }
 
 test "a damaged store isn't compacted" {
