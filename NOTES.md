@@ -40,5 +40,6 @@
   own, and a change removes those that it doesn't need. It leaves other files, such as `log.007`.
 - A commit compacts the log once that's over twice its size at the last compaction, plus 64 KiB.
   That needs room for a second copy of the store.
+- A new log gets the owner and permissions of the one that it replaces, or at first of the head.
 - If a replaced log can't be removed, the change still succeeds, with a warning. The next change
   removes it.

@@ -109,7 +109,10 @@ pub fn commit(folder: Path, changes: [Change]) -> Size {
 
 // Replaces the log with one that has only what the store holds now.
 pub fn compact(folder: Path) {
-  claim before publish(_, next) { last start_log(_, started, _) returned _ and started == next }
+  claim before publish(_, next) {
+    last start_log(_, _, started, _) returned _ and started == next
+  }
+
   claim before write(to, head, update) {
     to == folder and update.head.batches == head.batches and adds_just(folder, head, update, [])
   }
@@ -142,7 +145,7 @@ fn write(folder: Path, head: Head, update: Update) {
     to == folder
       and next == update.head
       and if update.starts_log {
-        start_log(folder, next, update.record) returned _
+        start_log(folder, head, next, update.record) returned _
       } else {
         append(folder, head, update.record) returned _
       }
@@ -150,7 +153,7 @@ fn write(folder: Path, head: Head, update: Update) {
 
   prepare_first_log(folder, head)
   if update.starts_log {
-    start_log(folder, update.head, update.record)
+    start_log(folder, head, update.head, update.record)
   } else {
     append(folder, head, update.record)
   }
@@ -161,12 +164,20 @@ fn write(folder: Path, head: Head, update: Update) {
 // It's damage if a folder has a log, and lacks the head or the head's own log. So that no crash can
 // look like that, both are made durable before a new store gets any other file.
 fn prepare_first_log(folder: Path, head: Head) {
-  // It empties no log that has a committed batch.
-  claim before io.save(path, _, _) { path == log_path(folder, head) and head.size == 0 }
+  claim before io.stage(_, data, at, _) {
+    at == log_path(folder, head) and data.is_empty() and head.size == 0
+  }
 
   if head.size > 0 { return }
   io.sync(folder)  // Its `init` may have been killed too soon for this.
-  io.save(log_path(folder, head), [])
+
+  // The log gets the head's owner and permissions. A killed change may have made it already.
+  io.stage(
+    head_path(folder),
+    [],
+    at: log_path(folder, head),
+  ) catch io.Error { reason: :exists, .. } {}
+  io.sync(folder)
 }
 
 // Writes a record after the committed ones, in place of anything that a crash left there.
@@ -185,14 +196,19 @@ fn append(folder: Path, head: Head, record: [u8]) {
   file.sync()
 }
 
-// Writes the next generation's log, which counts for nothing until its head is saved.
-fn start_log(folder: Path, next: Head, snapshot: [u8]) {
-  claim before io.save(path, data, _) { path == log_path(folder, next) and data == snapshot }
+// Writes the next generation's log, which counts for nothing until its head is saved. It gets the
+// owner and permissions of the one that it replaces.
+fn start_log(folder: Path, head: Head, next: Head, snapshot: [u8]) {
+  claim before io.remove(path, _) { path == log_path(folder, next) and io.stage never called }
+  claim before io.stage(_, data, at, _) { at == log_path(folder, next) and data == snapshot }
+  claim after io.stage(_, _, _, _) returned _ { io.sync(folder) called }
   claim if succeeds {
-    any io.save(_, _, durable) returned _ { durable }
+    io.sync(folder) returned _ and any io.stage(_, _, _, durable) returned _ { durable }
   }
 
-  io.save(log_path(folder, next), snapshot)
+  io.remove(log_path(folder, next))  // A killed compaction may have begun it.
+  io.stage(log_path(folder, head), snapshot, at: log_path(folder, next))
+  io.sync(folder)
 }
 
 fn publish(folder: Path, head: Head) {
