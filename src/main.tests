@@ -1,8 +1,8 @@
 // These tests run the real main on a simulated machine.
 import tasks
 import server/scenarios {
-  CommandResult, check_all_or_nothing, check_concurrent, power_loss, read_file_bytes, remove_file,
-  run_command, start_command, write_file,
+  CommandResult, check_all_or_nothing, check_concurrent, main_host, power_loss, read_file_bytes,
+  remove_file, run_command, start_command, write_file,
 }
 import ./examples { Name }
 import ./model { Line, Model }
@@ -256,6 +256,20 @@ test "a commit whose answer can't be printed says that it went through" with sce
     process.close_output()
     expect process.wait_for_exit(1m) == 4
     expect run_command("game neighbors ice") == printed("card ice\n")
+  })
+}
+
+test "after an unsure commit, a batch that status has counted outlasts a power cut" with scenarios {
+  with_game(() => {
+    // Only the last sync fails, which is that of the folder once the head is renamed.
+    main_host().edit_disk(disk => disk.syncs_before_failure = 3)
+    expect commit_text("card ice\nend").exit_code == 4
+    main_host().edit_disk(disk => disk.syncs_before_failure = none)
+
+    landed = printed("batches 2\ncards 3\nrules 2\nreferences 5\n")
+    expect run_command("game status") == landed
+    power_loss()
+    expect run_command("game status") == landed
   })
 }
 
