@@ -346,6 +346,23 @@ test "whatever fails, a new store's first batch is there whole or not at all" wi
   })
 }
 
+test "whatever stops a change, what status then says outlasts a power cut" with scenarios {
+  with_batches(() => {
+    (folder, command) = each(
+      ("game", "commit rework.txt"),
+      ("game", "commit long.txt"),
+      ("game", "compact"),
+      ("new", "init"),
+    )
+    _ = simulate(() => run_command("{folder} {command}"))
+
+    said = run_command("{folder} status")
+    expect said.exit_code == 0 or (folder == "new" and said.stderr.contains("isn't a store"))
+    power_loss()
+    expect run_command("{folder} status") == said
+  })
+}
+
 table Concurrent | arguments: Str {
   rework         | "game commit rework.txt"
   ward           | "game commit ward.txt"
