@@ -32,6 +32,8 @@
   exits with 0.
 - Paths, neighbors and exports come in order of their names. `affected` has the nearest first, and
   leaves out the component itself.
+- `status` syncs the folder before it answers, and exits with 2 if that fails. The other queries
+  don't, so `export` works on a disk that can no longer be written.
 - Only `init` makes a store. On a sound store it changes nothing, and it refuses any other
   folder that has files in it.
 - A damaged store is never repaired or written to. Restore its whole folder from a copy.

@@ -29,7 +29,14 @@ claim before store.publish(folder, _) {
   log.recover returned _ or store.has_a_log(folder) returned false
 }
 
-claim never uses files except [files.read, io.lock, io.make_folders, store.write, store.publish]
+claim never uses files except [
+  files.read,
+  io.lock,
+  io.make_folders,
+  io.sync,
+  store.write,
+  store.publish,
+]
 
 // Keeps a card game's cards and rules, and the references between them.
 data Options { store: cli.File, command: Command }
@@ -70,7 +77,7 @@ fn run(folder: Path, command: Command) {
   match command {
     :init => store.create(folder)
     :commit(file) => commit(folder, file?.path())
-    :status => print(report.status(store.open(folder)))
+    :status => print(report.status(store.open_durably(folder)))
     :neighbors(name) => print(report.neighbors(store.open(folder).graph, name))
     :affected(name, Reach { max }) => print(report.affected(store.open(folder).graph, name, max))
     :paths(from, to, Limit { max }) => print_paths(store.open(folder).graph, from, to, max)

@@ -81,6 +81,18 @@ pub fn open(folder: Path) -> Contents {
   Contents { batches: head.batches, graph: log.recover(head, records) }
 }
 
+// Opens the store, and makes sure that a power cut can't take back what it was found to hold. A
+// change that was killed, or that failed, may have renamed the head without syncing the folder.
+pub fn open_durably(folder: Path) -> Contents {
+  claim never uses files except [open, io.sync]
+  claim before io.sync(_) { open(folder) returned _ }
+  claim if succeeds { io.sync(folder) returned _ }
+
+  contents = open(folder)
+  io.sync(folder)
+  contents
+}
+
 // Commits all of the changes or none, and returns the batch's number once it's durable.
 pub fn commit(folder: Path, changes: [Change]) -> Size {
   claim if succeeds {

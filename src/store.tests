@@ -23,6 +23,12 @@ test "committed batches outlast a power cut" {
   expect contents.batches == 2 and contents.graph.refers("fireball", "burn")
 }
 
+test "a store can be counted on a disk that can't sync a folder" {
+  store_with_burn()
+  Fs.can_sync_folders = false
+  expect open_durably("game").batches == 1
+}
+
 test "a rejected batch leaves every file as it was" {
   store_with_burn()
   before = copy Fs.files
