@@ -1,0 +1,47 @@
+#!/usr/bin/env python3
+"""Checks that `paths` is quick where a crowd of cards leads to few paths, or to none."""
+import itertools
+import os
+import random
+import subprocess
+
+PROGRAM = os.environ["PROGRAM"]
+SECONDS = 20  # Each query needs well under one. A pass over the crowd for each card takes minutes.
+CARDS = [f"c{n:05}" for n in range(60_000)]
+rng = random.Random(1)
+stores = (f"game{n}" for n in itertools.count())
+
+
+def run(*arguments, batch=None, timeout=None):
+    done = subprocess.run([PROGRAM, *arguments], input=batch, timeout=timeout, check=True, capture_output=True, text=True)
+    return done.stdout.splitlines()
+
+
+def check(links, limit, paths):
+    """Checks that these are all the paths from `start` to `win`."""
+    store = next(stores)
+    lines = [f"card {name}" for name in sorted({name for link in links for name in link})]
+    lines += [f"link {source} {target}" for source, target in links]
+    run(store, "init")
+    run(store, "commit", batch="\n".join(lines + ["end"]))
+    found = run(store, "paths", "start", "win", "--max", str(limit), timeout=SECONDS)
+    assert found == [" -> ".join(path) for path in sorted(paths)], store
+
+
+def along(names):
+    return list(zip(names, names[1:]))
+
+
+# The deck lists every card, and every card names the deck.
+deck = [("deck", "win")] + [link for card in CARDS for link in along(["deck", card, "deck"])]
+
+# The cards also name each other, but their only way on is back through the deck.
+knot = [(card, rng.choice(CARDS)) for card in CARDS for _ in range(3)]
+check([("start", "deck")] + deck + knot, 12, [["start", "deck", "win"]])
+
+# Every path comes to the deck, where no card leads on.
+check([("start", card) for card in CARDS] + deck, 6, [["start", card, "deck", "win"] for card in CARDS])
+
+# There's a short way and a very long one.
+detour = ["start", *CARDS, "win"]
+check([("start", "win")] + along(detour), len(detour), [["start", "win"], detour])
