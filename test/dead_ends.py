@@ -45,3 +45,24 @@ check([("start", card) for card in CARDS] + deck, 6, [["start", card, "deck", "w
 # There's a short way and a very long one.
 detour = ["start", *CARDS, "win"]
 check([("start", "win")] + along(detour), len(detour), [["start", "win"], detour])
+
+# Any crowd that leads on only through the deck adds no path, and so should add little time.
+for way_count, others, slack in itertools.product([1, 20_000], [0, 3], [1, 12, 2**62]):
+    lead_in = ["start"] + [f"lead{n}" for n in range(rng.randrange(3))]
+    ways = [f"way{n}" for n in range(way_count)]
+    lead_out = ["deck"] + [f"out{n}" for n in range(rng.randrange(3))] + ["win"]
+    links = along(lead_in) + along(lead_out)
+    links += [link for way in ways for link in along([lead_in[-1], way, "deck"])]
+    paths = [lead_in + [way] + lead_out for way in ways]
+
+    way_back = rng.choice(lead_in + ["deck"])
+    links += [link for card in CARDS for link in along(["deck", card, way_back])]
+    links += [(card, rng.choice(CARDS)) for card in CARDS for _ in range(others)]
+
+    # Some cards may have a way of their own, which mustn't be lost among the dead ends.
+    if way_count == 1:
+        for card in rng.sample(CARDS, 1000):
+            links += along(["deck", f"{card}b", "win"]) + [(f"{card}b", card)]
+            paths.append(lead_in + ways + ["deck", f"{card}b", "win"])
+
+    check(links, len(lead_in) + len(lead_out) + slack, paths)
