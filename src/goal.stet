@@ -6,48 +6,68 @@ import ./trail { Trail, has_no_repeats }
 // `distances` says how far each component is from `to`, whatever the trail.
 pub data Goal { to: Text, limit: Length, distances: Map<Text, Length> }
 
+// Components that can't reach the goal around the trail, even with that many references to spare.
+type DeadEnds = Map<Text, Int>
+
 pub spec fn Goal.is_right_for(self, graph: Graph) -> Bool {
   misses_none(graph, @to, @limit, @distances)
 }
 
-// The path begins with the trail, and goes on from there to the goal within the limit.
-pub spec fn Goal.is_met_after(self, graph: Graph, trail: Trail, path: [Text]) -> Bool {
-  is_walk_to(graph, path, @to)
-    and path.size - 1 <= @limit
-    and has_no_repeats(path)
-    and trail.names.size < path.size
-    and every i in 0..trail.names.size { path[i] == trail.names[i] }
+// The way gets to the goal in at most `left` references, and stays off the trail.
+pub spec fn Goal.is_way(self, graph: Graph, trail: Trail, left: Int, way: [Text]) -> Bool {
+  is_walk_to(graph, way, @to)
+    and way.size - 1 <= left <= @limit
+    and every i in 0..way.size { not trail.names.has(way[i]) }
 }
 
-spec fn Goal.is_open(self, trail: Trail, name: Str, left: Int) -> Bool {
-  is_within(@distances, name, left) and not trail.names.has(name)
+spec fn is_dead(dead: DeadEnds, name: Str, left: Int) -> Bool {
+  dead.has(name) and dead[name] >= left
 }
 
-// Whether a path might go on from the trail through this component, with `left` references to
-// spare.
-fn Goal.admits(self, trail: Trail, name: Str, left: Int) -> Bool {
-  claim result == @is_open(trail, name, left)
+// No way runs into one of these dead ends.
+spec fn Goal.can_skip(self, graph: Graph, trail: Trail, left: Int, dead: DeadEnds) -> Bool {
+  every way: List<Text>, at: Int {
+    if @is_way(graph, trail, left, way) and 0 <= at < way.size {
+      not is_dead(dead, way[at], left - at)
+    }
+  }
+}
 
+spec fn Goal.is_open(self, trail: Trail, dead: DeadEnds, name: Str, left: Int) -> Bool {
+  is_within(@distances, name, left) and not trail.names.has(name) and not is_dead(dead, name, left)
+}
+
+// Whether a way might go through this component, with `left` references to spare.
+fn Goal.admits(self, trail: Trail, dead: DeadEnds, name: Str, left: Int) -> Bool {
+  claim result == @is_open(trail, dead, name, left)
+
+  if dead.get(name) is some(spare) and spare >= left { return false }
   @distances.get(name) is some(distance) and distance <= left and not trail.has(name)
 }
 
-// Whether some path goes on from the trail through `start`. Without this, the search could try
-// every order of some rules that refer to each other, though their only way out is on the trail.
-fn Goal.can_finish(self, graph: Graph, trail: Trail, start: Str) -> Bool {
-  proved require @is_right_for(graph)
-  claim if result { trail.names.size <= @limit and not trail.names.has(start) }
+// Whether some way begins at `start`. Without this, the search could try every order of some rules
+// that refer to each other, though their only way out is on the trail. If there's none, all that it
+// looked at is added to `dead`, so that the other choices needn't look there again.
+fn Goal.can_finish(
+  self,
+  graph: Graph,
+  trail: Trail,
+  left: Int,
+  start: Str,
+  edit dead: DeadEnds,
+) -> Bool {
+  proved require @is_right_for(graph) and @can_skip(graph, trail, left, dead)
+  claim @can_skip(graph, trail, left, dead)
+  claim if result { left >= 0 and not trail.names.has(start) }
   claim if not result {
-    every path: List<Text> {
-      not (@is_met_after(graph, trail, path) and path[trail.names.size] == start)
-    }
+    every way: List<Text> { not (@is_way(graph, trail, left, way) and way[0] == start) }
   }
 
-  var left = @limit - trail.names.size
-  if not @admits(trail, start, left) {
-    prove every path: List<Text> {
-      if @is_met_after(graph, trail, path) { @is_open(trail, path[trail.names.size], left) }
+  if not @admits(trail, dead, start, left) {
+    prove every way: List<Text> {
+      if @is_way(graph, trail, left, way) { @is_open(trail, dead, way[0], left) }
     } by {
-      rest_is_open(graph, self, trail, path, trail.names.size)
+      way_is_open(graph, self, trail, dead, left, way, 0)
     }
 
     return false
@@ -55,11 +75,45 @@ fn Goal.can_finish(self, graph: Graph, trail: Trail, start: Str) -> Bool {
 
   if not trail.may_block(@distances[start]) { return true }
 
-  // Each component that has been seen, and how many references were left on reaching it.
-  var seen = Map<Text, Int>(), frontier: List<Text> = [start]
+  seen = @shut_in(graph, trail, dead, start, left) else return true
+  prove every way: List<Text>, at: Int {
+    if @is_way(graph, trail, left, way) and 0 <= at < way.size {
+      not is_dead(seen, way[at], left - at)
+    }
+  } by {
+    way_is_unseen(graph, self, trail, dead, seen, left, way, at)
+  }
+
+  for name, spare in seen {
+    invariant @can_skip(graph, trail, left, dead)
+
+    dead[name] = spare
+  }
+
+  false
+}
+
+// Follows references from `start`, breadth first. Returns none if they get to the goal. Otherwise
+// it returns each component that they get to, and how many references were left on reaching it.
+fn Goal.shut_in(
+  self,
+  graph: Graph,
+  trail: Trail,
+  dead: DeadEnds,
+  start: Str,
+  most: Int,
+) -> DeadEnds? {
+  proved require is_within(@distances, @to, 0) and start != @to
+  claim if result is some(found) {
+    found.get(start) == most and not found.has(@to) and every name: Text {
+      if found.has(name) { @is_followed(graph, trail, dead, found, name) }
+    }
+  }
+
+  var seen = DeadEnds(), frontier: List<Text> = [start], left = most
   seen[start] = left
   while not frontier.is_empty() {
-    invariant seen.get(start) == @limit - trail.names.size and not seen.has(@to)
+    invariant seen.get(start) == most and not seen.has(@to)
     invariant every name: Text {
       if seen.has(name) {
         seen[name] > left or (seen[name] == left and frontier.has(name))
@@ -67,7 +121,7 @@ fn Goal.can_finish(self, graph: Graph, trail: Trail, start: Str) -> Bool {
     }
 
     invariant every name: Text {
-      if seen.has(name) and seen[name] > left { @is_followed(graph, trail, seen, name) }
+      if seen.has(name) and seen[name] > left { @is_followed(graph, trail, dead, seen, name) }
     }
 
     left -= 1
@@ -78,27 +132,19 @@ fn Goal.can_finish(self, graph: Graph, trail: Trail, start: Str) -> Bool {
 
       invariant every i in 0..done {
         every target: Text {
-          if graph.refers(frontier[i], target) and @is_open(trail, target, left) {
+          if graph.refers(frontier[i], target) and @is_open(trail, dead, target, left) {
             seen.has(target)
           }
         }
       }
 
-      if @finds_way_out(graph, trail, name, left, edit seen, edit next) { return true }
+      if @finds_way_out(graph, trail, dead, name, left, edit seen, edit next) { return none }
     }
 
     frontier = next
   }
 
-  prove every path: List<Text> {
-    if @is_met_after(graph, trail, path) and path[trail.names.size] == start {
-      seen.has(path[path.size - 1])
-    }
-  } by {
-    rest_is_seen(graph, self, trail, seen, path, path.size - 1)
-  }
-
-  false
+  seen
 }
 
 // Follows a component's references. Returns true if one of them surely leads to the goal, and
@@ -107,6 +153,7 @@ fn Goal.finds_way_out(
   self,
   graph: Graph,
   trail: Trail,
+  dead: DeadEnds,
   name: Str,
   left: Int,
   edit seen: Map<Text, Int>,
@@ -122,7 +169,7 @@ fn Goal.finds_way_out(
 
   claim if not result {
     every target: Text {
-      if graph.refers(name, target) and @is_open(trail, target, left) { seen.has(target) }
+      if graph.refers(name, target) and @is_open(trail, dead, target, left) { seen.has(target) }
     }
   }
 
@@ -134,7 +181,7 @@ fn Goal.finds_way_out(
 
     invariant only_adds(old seen, seen, left, next)
 
-    if not @admits(trail, target, left) or seen.has(target) { continue }
+    if not @admits(trail, dead, target, left) or seen.has(target) { continue }
     if not trail.may_block(@distances[target]) { return true }
     seen[target] = left
     next.push(target)
@@ -148,48 +195,94 @@ spec fn Goal.is_followed(
   self,
   graph: Graph,
   trail: Trail,
+  dead: DeadEnds,
   seen: Map<Text, Int>,
   name: Str,
 ) -> Bool {
   seen.has(name) and every target: Text {
-    if graph.refers(name, target) and @is_open(trail, target, seen[name] - 1) {
+    if graph.refers(name, target) and @is_open(trail, dead, target, seen[name] - 1) {
       seen.has(target) and seen[target] >= seen[name] - 1
     }
   }
 }
 
-// Whatever comes after the trail in a path is open at that point.
-proof fn rest_is_open(graph: Graph, goal: Goal, trail: Trail, path: [Text], at: Int) {
-  require goal.is_right_for(graph), goal.is_met_after(graph, trail, path)
-  require trail.names.size <= at < path.size
-  claim goal.is_open(trail, path[at], goal.limit - at)
-
-  reach.covers_walk(graph, goal.to, goal.limit, goal.distances, path, at)
-}
-
-// So once all that was seen has been followed, the rest of any such path has been seen.
-proof fn rest_is_seen(
+// Each component of a way is open at that point.
+proof fn way_is_open(
   graph: Graph,
   goal: Goal,
   trail: Trail,
-  seen: Map<Text, Int>,
-  path: [Text],
+  dead: DeadEnds,
+  left: Int,
+  way: List<Text>,
   at: Int,
 ) {
-  require goal.is_right_for(graph), goal.is_met_after(graph, trail, path)
-  require trail.names.size <= at < path.size
-  require seen.get(path[trail.names.size]) == goal.limit - trail.names.size
+  require goal.is_right_for(graph), goal.can_skip(graph, trail, left, dead)
+  require goal.is_way(graph, trail, left, way), 0 <= at < way.size
+  claim goal.is_open(trail, dead, way[at], left - at)
+
+  reach.covers_walk(graph, goal.to, goal.limit, goal.distances, way, at)
+}
+
+// So if all that was seen has been followed, and the goal wasn't seen, no way runs into any of it.
+proof fn way_is_unseen(
+  graph: Graph,
+  goal: Goal,
+  trail: Trail,
+  dead: DeadEnds,
+  seen: Map<Text, Int>,
+  left: Int,
+  way: List<Text>,
+  at: Int,
+) {
+  require goal.is_right_for(graph), goal.can_skip(graph, trail, left, dead)
+  require goal.is_way(graph, trail, left, way), 0 <= at < way.size
+  require not seen.has(goal.to)
   require every name: Text {
-    if seen.has(name) { goal.is_followed(graph, trail, seen, name) }
+    if seen.has(name) { goal.is_followed(graph, trail, dead, seen, name) }
   }
 
-  claim seen.has(path[at]) and seen[path[at]] >= goal.limit - at
-  decreases at
+  claim not is_dead(seen, way[at], left - at)
+  decreases way.size - at
 
-  if at > trail.names.size {
-    rest_is_seen(graph, goal, trail, seen, path, at - 1)
-    rest_is_open(graph, goal, trail, path, at)
+  if at < way.size - 1 {
+    way_is_unseen(graph, goal, trail, dead, seen, left, way, at + 1)
+    way_is_open(graph, goal, trail, dead, left, way, at + 1)
   }
+}
+
+// Returns those of the components that a way begins at, in the same order.
+pub fn Goal.sift(self, graph: Graph, trail: Trail, left: Int, names: [Text]) -> List<Text> {
+  proved require @is_right_for(graph) and has_no_repeats(names)
+  claim has_no_repeats(result)
+  claim every name in result { names.has(name) and left >= 0 and not trail.names.has(name) }
+  claim every way: List<Text> {
+    if @is_way(graph, trail, left, way) and names.has(way[0]) { result.has(way[0]) }
+  }
+
+  var found = List<Text>(), dead = DeadEnds()
+  for done, name in names {
+    invariant @can_skip(graph, trail, left, dead)
+    invariant every other in found {
+      names[..done].has(other) and left >= 0 and not trail.names.has(other)
+    }
+
+    invariant every way: List<Text> {
+      if @is_way(graph, trail, left, way) and names[..done].has(way[0]) { found.has(way[0]) }
+    }
+
+    if @can_finish(graph, trail, left, name, edit dead) { found.push(name) }
+  }
+
+  found
+}
+
+// The path begins with the trail, and goes on from there to the goal within the limit.
+pub spec fn Goal.is_met_after(self, graph: Graph, trail: Trail, path: [Text]) -> Bool {
+  is_walk_to(graph, path, @to)
+    and path.size - 1 <= @limit
+    and has_no_repeats(path)
+    and trail.names.size < path.size
+    and every i in 0..trail.names.size { path[i] == trail.names[i] }
 }
 
 // Returns those of the components that can come next, in reverse order of their names.
@@ -206,23 +299,12 @@ pub fn Goal.choices(self, graph: Graph, trail: Trail, names: Set<Text>) -> List<
     }
   }
 
-  ordered = in_reverse_order(names)
-  var found = List<Text>()
-  for done, name in ordered {
-    invariant every other in found {
-      ordered[..done].has(other) and trail.names.size <= @limit and not trail.names.has(other)
-    }
-
-    invariant every path: List<Text> {
-      if @is_met_after(graph, trail, path) and ordered[..done].has(path[trail.names.size]) {
-        found.has(path[trail.names.size])
-      }
-    }
-
-    if @can_finish(graph, trail, name) { found.push(name) }
+  left = @limit - trail.names.size
+  prove every path: List<Text> {
+    if @is_met_after(graph, trail, path) { @is_way(graph, trail, left, path[trail.names.size..]) }
   }
 
-  found
+  @sift(graph, trail, left, in_reverse_order(names))
 }
 
 fn in_reverse_order(names: Set<Text>) -> List<Text> {
