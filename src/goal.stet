@@ -13,11 +13,11 @@ pub spec fn Goal.is_right_for(self, graph: Graph) -> Bool {
   misses_none(graph, @to, @limit, @distances)
 }
 
-// The way gets to the goal in at most `left` references, and stays off the trail.
-pub spec fn Goal.is_way(self, graph: Graph, trail: Trail, left: Int, way: [Text]) -> Bool {
+// The way gets to the goal in at most `left` references, and avoids these components.
+pub spec fn Goal.is_way(self, graph: Graph, avoided: [Text], left: Int, way: [Text]) -> Bool {
   is_walk_to(graph, way, @to)
     and way.size - 1 <= left <= @limit
-    and every i in 0..way.size { not trail.names.has(way[i]) }
+    and every i in 0..way.size { not avoided.has(way[i]) }
 }
 
 spec fn is_dead(dead: DeadEnds, name: Str, left: Int) -> Bool {
@@ -27,7 +27,7 @@ spec fn is_dead(dead: DeadEnds, name: Str, left: Int) -> Bool {
 // No way runs into one of these dead ends.
 spec fn Goal.can_skip(self, graph: Graph, trail: Trail, left: Int, dead: DeadEnds) -> Bool {
   every way: List<Text>, at: Int {
-    if @is_way(graph, trail, left, way) and 0 <= at < way.size {
+    if @is_way(graph, trail.names, left, way) and 0 <= at < way.size {
       not is_dead(dead, way[at], left - at)
     }
   }
@@ -60,12 +60,14 @@ fn Goal.can_finish(
   claim @can_skip(graph, trail, left, dead)
   claim if result { left >= 0 and not trail.names.has(start) }
   claim if not result {
-    every way: List<Text> { not (@is_way(graph, trail, left, way) and way[0] == start) }
+    every way: List<Text> {
+      not (@is_way(graph, trail.names, left, way) and way[0] == start)
+    }
   }
 
   if not @admits(trail, dead, start, left) {
     prove every way: List<Text> {
-      if @is_way(graph, trail, left, way) { @is_open(trail, dead, way[0], left) }
+      if @is_way(graph, trail.names, left, way) { @is_open(trail, dead, way[0], left) }
     } by {
       way_is_open(graph, self, trail, dead, left, way, 0)
     }
@@ -77,7 +79,7 @@ fn Goal.can_finish(
 
   seen = @shut_in(graph, trail, dead, start, left) else return true
   prove every way: List<Text>, at: Int {
-    if @is_way(graph, trail, left, way) and 0 <= at < way.size {
+    if @is_way(graph, trail.names, left, way) and 0 <= at < way.size {
       not is_dead(seen, way[at], left - at)
     }
   } by {
@@ -217,7 +219,7 @@ proof fn way_is_open(
   at: Int,
 ) {
   require goal.is_right_for(graph), goal.can_skip(graph, trail, left, dead)
-  require goal.is_way(graph, trail, left, way), 0 <= at < way.size
+  require goal.is_way(graph, trail.names, left, way), 0 <= at < way.size
   claim goal.is_open(trail, dead, way[at], left - at)
 
   reach.covers_walk(graph, goal.to, goal.limit, goal.distances, way, at)
@@ -235,7 +237,7 @@ proof fn way_is_unseen(
   at: Int,
 ) {
   require goal.is_right_for(graph), goal.can_skip(graph, trail, left, dead)
-  require goal.is_way(graph, trail, left, way), 0 <= at < way.size
+  require goal.is_way(graph, trail.names, left, way), 0 <= at < way.size
   require not seen.has(goal.to)
   require every name: Text {
     if seen.has(name) { goal.is_followed(graph, trail, dead, seen, name) }
@@ -256,7 +258,7 @@ pub fn Goal.sift(self, graph: Graph, trail: Trail, left: Int, names: [Text]) -> 
   claim has_no_repeats(result)
   claim every name in result { names.has(name) and left >= 0 and not trail.names.has(name) }
   claim every way: List<Text> {
-    if @is_way(graph, trail, left, way) and names.has(way[0]) { result.has(way[0]) }
+    if @is_way(graph, trail.names, left, way) and names.has(way[0]) { result.has(way[0]) }
   }
 
   var found = List<Text>(), dead = DeadEnds()
@@ -267,51 +269,11 @@ pub fn Goal.sift(self, graph: Graph, trail: Trail, left: Int, names: [Text]) -> 
     }
 
     invariant every way: List<Text> {
-      if @is_way(graph, trail, left, way) and names[..done].has(way[0]) { found.has(way[0]) }
+      if @is_way(graph, trail.names, left, way) and names[..done].has(way[0]) { found.has(way[0]) }
     }
 
     if @can_finish(graph, trail, left, name, edit dead) { found.push(name) }
   }
 
   found
-}
-
-// The path begins with the trail, and goes on from there to the goal within the limit.
-pub spec fn Goal.is_met_after(self, graph: Graph, trail: Trail, path: [Text]) -> Bool {
-  is_walk_to(graph, path, @to)
-    and path.size - 1 <= @limit
-    and has_no_repeats(path)
-    and trail.names.size < path.size
-    and every i in 0..trail.names.size { path[i] == trail.names[i] }
-}
-
-// Returns those of the components that can come next, in reverse order of their names.
-pub fn Goal.choices(self, graph: Graph, trail: Trail, names: Set<Text>) -> List<Text> {
-  proved require @is_right_for(graph)
-  claim has_no_repeats(result)
-  claim every name in result {
-    names.has(name) and trail.names.size <= @limit and not trail.names.has(name)
-  }
-
-  claim every path: List<Text> {
-    if @is_met_after(graph, trail, path) and names.has(path[trail.names.size]) {
-      result.has(path[trail.names.size])
-    }
-  }
-
-  left = @limit - trail.names.size
-  prove every path: List<Text> {
-    if @is_met_after(graph, trail, path) { @is_way(graph, trail, left, path[trail.names.size..]) }
-  }
-
-  @sift(graph, trail, left, in_reverse_order(names))
-}
-
-fn in_reverse_order(names: Set<Text>) -> List<Text> {
-  claim has_no_repeats(result)
-  claim every name: Text { result.has(name) == names.has(name) }
-
-  var ordered = names.keys()
-  ordered.sort_with((a, b) => a > b)
-  ordered
 }

@@ -2,6 +2,7 @@
 //
 // The search is depth first, and keeps its own stack. It hands over one path at a time, since
 // there can be far more of them than fit in memory.
+import ./choices { Chooser }
 import ./goal { Goal }
 import ./graph { Graph, Refusal }
 import ./reach { Length, is_walk_to }
@@ -21,10 +22,11 @@ pub type Search {
   graph: read Graph,
   from: Text,
   goal: Goal,
+  chooser: Chooser,
   trail: Trail,
   untried: List<List<Text>>,
 }
-  claim @goal.is_right_for(@graph)
+  claim @goal.is_right_for(@graph) and @chooser.is_right_for(@graph, @goal)
   claim @untried.size == @trail.names.size + 1
   claim every depth in 0..@trail.names.size {
     @trail.names[depth] != @goal.to
@@ -87,7 +89,7 @@ pub fn Search.new(graph: Graph, from: Str, to: Str, limit: Length) -> Search {
   }
 
   starts: List<Text> = if goal.distances.has(from) { [from] } else { [] }
-  Search { graph, from, goal, trail: Trail.new(), untried: [starts] }
+  Search { graph, from, goal, chooser: Chooser.new(), trail: Trail.new(), untried: [starts] }
 }
 
 // Returns the next path in order of their names, or none if there are no more.
@@ -134,7 +136,7 @@ fn Search.go_on(edit self) {
 
   name = @untried[@trail.names.size].pop() else panic("the caller saw a choice")
   @trail.push(name, @goal.distances[name])
-  @untried.push(@goal.choices(@graph, @trail, @graph.components[name].outgoing))
+  @untried.push(@chooser.choices(@graph, @goal, @trail))
 }
 
 // Drops the trail's last component, once everything after it has been tried.

@@ -1,3 +1,4 @@
+import ./choices
 import ./examples { Name, model_paths, small_graph }
 
 fn all_paths(graph: Graph, from: Str, to: Str, limit: Length) -> List<List<Text>> {
@@ -50,12 +51,38 @@ test "doesn't get lost among rules whose only way out is already on the path" {
   expect all_paths(graph, "a", "c", 99) == [["a", "b", "c"]]
 }
 
-test "the search never tries a component that leads to no path" (
+// Makes hubs of these components, by references to new ones that only point back.
+fn with_hubs(take graph: Graph, hubs: [Name]) -> Graph {
+  var padded = graph
+  for hub in Name.all.filter(name => hubs.has(name)) {
+    for n in 0..=choices.hub_size {
+      spoke = "{hub.name}{n}"
+      padded.apply_all([:put(spoke, :card, ""), :link(hub.name, spoke), :link(spoke, hub.name)])
+    }
+  }
+
+  padded
+}
+
+test "finds the same paths through hubs" (
   references: List<(Name, Name)>,
+  hubs: List<Name>,
   from: Name,
   to: Name,
 ) {
-  graph = small_graph(references)
+  graph = with_hubs(small_graph(references), hubs)
+  for limit in [2, 3, 4, 5, Int.max_value()] {
+    expect all_paths(graph, from.name, to.name, limit) == model_paths(references, from, to, limit)
+  }
+}
+
+test "the search never tries a component that leads to no path" (
+  references: List<(Name, Name)>,
+  hubs: List<Name>,
+  from: Name,
+  to: Name,
+) {
+  graph = with_hubs(small_graph(references), hubs)
   for limit in 0..=5 {
     expected = model_paths(references, from, to, limit)
     var search = Search(graph, from.name, to.name, limit)
