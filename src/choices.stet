@@ -1,4 +1,5 @@
 // Lists the components that a search can go on to from the end of its trail.
+import ./dead_ends { DeadEnds }
 import ./goal { Goal }
 import ./graph { Graph }
 import ./reach { is_walk_to }
@@ -7,9 +8,9 @@ import ./trail { Trail, has_no_repeats }
 // A component with more references than this is a hub. Below that, remembering saves too little.
 pub const hub_size = 32
 
-// Many paths may come to a hub, though few of its references lead on. So for each hub, and each
-// number of references left, this remembers those that could lead on whatever came before the hub.
-pub type Chooser { exits: Map<(Text, Int), List<Text>> = Map() }
+// What a search has learned so far. Many paths may come to a hub, though few of its references lead
+// on. So for each hub, and each number of references left, `exits` has those that could.
+pub type Chooser { dead: DeadEnds = Map(), exits: Map<(Text, Int), List<Text>> = Map() }
 
 pub fn Chooser.new() -> Chooser {
   claim every graph: Graph, goal: Goal { result.is_right_for(graph, goal) }
@@ -18,7 +19,7 @@ pub fn Chooser.new() -> Chooser {
 }
 
 pub spec fn Chooser.is_right_for(self, graph: Graph, goal: Goal) -> Bool {
-  every hub: Text, left: Int {
+  goal.can_skip(graph, @dead) and every hub: Text, left: Int {
     if @exits.has((hub, left)) { are_exits(graph, goal, hub, left, @exits[(hub, left)]) }
   }
 }
@@ -70,7 +71,7 @@ pub fn Chooser.choices(edit self, graph: Graph, goal: Goal, trail: Trail) -> Lis
 
   // The search only comes to a component that has a way on, so a lone exit needs no look ahead.
   if exits is [only] and left >= 0 and not trail.has(only) { return exits }
-  goal.sift(graph, trail, left, exits)
+  goal.sift(graph, trail, left, exits, edit @dead)
 }
 
 fn Chooser.exits_of(edit self, graph: Graph, goal: Goal, from: Text, left: Int) -> List<Text> {
@@ -83,7 +84,7 @@ fn Chooser.exits_of(edit self, graph: Graph, goal: Goal, from: Text, left: Int) 
 
   var hub = Trail.new()
   hub.push(from, goal.distances[from])
-  found = goal.sift(graph, hub, left, in_reverse_order(targets))
+  found = goal.sift(graph, hub, left, in_reverse_order(targets), edit @dead)
   @exits[(from, left)] = found
   found
 }

@@ -1,13 +1,11 @@
 // Decides which components a search should try next: those from which it can still reach its goal.
+import ./dead_ends { DeadEnd, DeadEnds, dead_end, has_walls, is_dead, walls_around }
 import ./graph { Graph }
 import ./reach { Length, is_walk_to, is_within, misses_none, only_adds }
 import ./trail { Trail, has_no_repeats }
 
 // `distances` says how far each component is from `to`, whatever the trail.
 pub data Goal { to: Text, limit: Length, distances: Map<Text, Length> }
-
-// Components that can't reach the goal around the trail, even with that many references to spare.
-type DeadEnds = Map<Text, Int>
 
 pub spec fn Goal.is_right_for(self, graph: Graph) -> Bool {
   misses_none(graph, @to, @limit, @distances)
@@ -16,38 +14,38 @@ pub spec fn Goal.is_right_for(self, graph: Graph) -> Bool {
 // The way gets to the goal in at most `left` references, and avoids these components.
 pub spec fn Goal.is_way(self, graph: Graph, avoided: [Text], left: Int, way: [Text]) -> Bool {
   is_walk_to(graph, way, @to)
-    and way.size - 1 <= left <= @limit
+    and way.size - 1 <= min(left, @limit)
     and every i in 0..way.size { not avoided.has(way[i]) }
 }
 
-spec fn is_dead(dead: DeadEnds, name: Str, left: Int) -> Bool {
-  dead.has(name) and dead[name] >= left
-}
-
-// No way runs into one of these dead ends.
-spec fn Goal.can_skip(self, graph: Graph, trail: Trail, left: Int, dead: DeadEnds) -> Bool {
-  every way: List<Text>, at: Int {
-    if @is_way(graph, trail.names, left, way) and 0 <= at < way.size {
-      not is_dead(dead, way[at], left - at)
+// Each of these really is a dead end.
+pub spec fn Goal.can_skip(self, graph: Graph, dead: DeadEnds) -> Bool {
+  every way: List<Text> {
+    if way.size > 0 and dead.has(way[0]) {
+      not @is_way(graph, dead[way[0]].walls, dead[way[0]].spare, way)
     }
   }
 }
 
 spec fn Goal.is_open(self, trail: Trail, dead: DeadEnds, name: Str, left: Int) -> Bool {
-  is_within(@distances, name, left) and not trail.names.has(name) and not is_dead(dead, name, left)
+  is_within(@distances, name, left)
+    and not trail.names.has(name)
+    and not is_dead(trail, dead, name, left)
 }
 
 // Whether a way might go through this component, with `left` references to spare.
 fn Goal.admits(self, trail: Trail, dead: DeadEnds, name: Str, left: Int) -> Bool {
   claim result == @is_open(trail, dead, name, left)
 
-  if dead.get(name) is some(spare) and spare >= left { return false }
-  @distances.get(name) is some(distance) and distance <= left and not trail.has(name)
+  @distances.get(name) is some(distance)
+    and distance <= left
+    and not trail.has(name)
+    and dead_end(trail, dead, name, left) is none
 }
 
 // Whether some way begins at `start`. Without this, the search could try every order of some rules
 // that refer to each other, though their only way out is on the trail. If there's none, all that it
-// looked at is added to `dead`, so that the other choices needn't look there again.
+// looked at is added to `dead`, so that no later choice has to look there again.
 fn Goal.can_finish(
   self,
   graph: Graph,
@@ -56,8 +54,8 @@ fn Goal.can_finish(
   start: Str,
   edit dead: DeadEnds,
 ) -> Bool {
-  proved require @is_right_for(graph) and @can_skip(graph, trail, left, dead)
-  claim @can_skip(graph, trail, left, dead)
+  proved require @is_right_for(graph) and @can_skip(graph, dead)
+  claim @can_skip(graph, dead)
   claim if result { left >= 0 and not trail.names.has(start) }
   claim if not result {
     every way: List<Text> {
@@ -69,7 +67,7 @@ fn Goal.can_finish(
     prove every way: List<Text> {
       if @is_way(graph, trail.names, left, way) { @is_open(trail, dead, way[0], left) }
     } by {
-      way_is_open(graph, self, trail, dead, left, way, 0)
+      reach.covers_walk(graph, @to, @limit, @distances, way, 0)
     }
 
     return false
@@ -78,18 +76,20 @@ fn Goal.can_finish(
   if not trail.may_block(@distances[start]) { return true }
 
   seen = @shut_in(graph, trail, dead, start, left) else return true
-  prove every way: List<Text>, at: Int {
-    if @is_way(graph, trail.names, left, way) and 0 <= at < way.size {
-      not is_dead(seen, way[at], left - at)
-    }
+  around = walls_around(graph, trail, dead, seen)
+  walls = Frozen.of(around.keys())
+  prove every way: List<Text> {
+    if way.size > 0 and seen.has(way[0]) { not @is_way(graph, walls, seen[way[0]], way) }
   } by {
-    way_is_unseen(graph, self, trail, dead, seen, left, way, at)
+    if @is_way(graph, walls, seen[way[0]], way) {
+      no_way_out(graph, self, trail, dead, seen, around, way, 0)
+    }
   }
 
   for name, spare in seen {
-    invariant @can_skip(graph, trail, left, dead)
+    invariant @can_skip(graph, dead)
 
-    dead[name] = spare
+    dead[name] = DeadEnd { spare, walls }
   }
 
   false
@@ -104,7 +104,7 @@ fn Goal.shut_in(
   dead: DeadEnds,
   start: Str,
   most: Int,
-) -> DeadEnds? {
+) -> Map<Text, Int>? {
   proved require is_within(@distances, @to, 0) and start != @to
   claim if result is some(found) {
     found.get(start) == most and not found.has(@to) and every name: Text {
@@ -112,7 +112,7 @@ fn Goal.shut_in(
     }
   }
 
-  var seen = DeadEnds(), frontier: List<Text> = [start], left = most
+  var seen = Map<Text, Int>(), frontier: List<Text> = [start], left = most
   seen[start] = left
   while not frontier.is_empty() {
     invariant seen.get(start) == most and not seen.has(@to)
@@ -208,62 +208,71 @@ spec fn Goal.is_followed(
   }
 }
 
-// Each component of a way is open at that point.
-proof fn way_is_open(
-  graph: Graph,
-  goal: Goal,
-  trail: Trail,
-  dead: DeadEnds,
-  left: Int,
-  way: List<Text>,
-  at: Int,
-) {
-  require goal.is_right_for(graph), goal.can_skip(graph, trail, left, dead)
-  require goal.is_way(graph, trail.names, left, way), 0 <= at < way.size
-  claim goal.is_open(trail, dead, way[at], left - at)
-
-  reach.covers_walk(graph, goal.to, goal.limit, goal.distances, way, at)
-}
-
-// So if all that was seen has been followed, and the goal wasn't seen, no way runs into any of it.
-proof fn way_is_unseen(
+// If all that was seen has been followed, and the goal wasn't seen, every way out meets a wall.
+proof fn no_way_out(
   graph: Graph,
   goal: Goal,
   trail: Trail,
   dead: DeadEnds,
   seen: Map<Text, Int>,
-  left: Int,
-  way: List<Text>,
+  walls: Set<Text>,
+  way: [Text],
   at: Int,
 ) {
-  require goal.is_right_for(graph), goal.can_skip(graph, trail, left, dead)
-  require goal.is_way(graph, trail.names, left, way), 0 <= at < way.size
-  require not seen.has(goal.to)
+  require goal.is_right_for(graph), goal.can_skip(graph, dead), not seen.has(goal.to)
   require every name: Text {
     if seen.has(name) { goal.is_followed(graph, trail, dead, seen, name) }
   }
 
-  claim not is_dead(seen, way[at], left - at)
+  require every name: Text, target: Text {
+    if seen.has(name) and graph.refers(name, target) {
+      has_walls(walls, trail, dead, target, seen[name] - 1)
+    }
+  }
+
+  require goal.is_way(graph, walls.keys(), goal.limit, way), 0 <= at < way.size
+  claim not (seen.has(way[at]) and seen[way[at]] >= way.size - 1 - at)
   decreases way.size - at
 
-  if at < way.size - 1 {
-    way_is_unseen(graph, goal, trail, dead, seen, left, way, at + 1)
-    way_is_open(graph, goal, trail, dead, left, way, at + 1)
+  if at < way.size - 1 and seen.has(way[at]) and seen[way[at]] >= way.size - 1 - at {
+    next = way[at + 1]
+    left = seen[way[at]] - 1
+    prove has_walls(walls, trail, dead, next, left)
+    reach.covers_walk(graph, goal.to, goal.limit, goal.distances, way, at + 1)
+
+    // If the next one were a dead end, the rest of the way would get around its walls.
+    prove if is_dead(trail, dead, next, left) {
+      goal.is_way(graph, dead[next].walls, dead[next].spare, way[at + 1..])
+    } by {
+      prove every i in 0..way.size { not walls.has(way[i]) }
+      prove every i in 0..way.size { not dead[next].walls.has(way[i]) }
+    }
+
+    prove goal.is_open(trail, dead, next, left)
+    no_way_out(graph, goal, trail, dead, seen, walls, way, at + 1)
   }
 }
 
 // Returns those of the components that a way begins at, in the same order.
-pub fn Goal.sift(self, graph: Graph, trail: Trail, left: Int, names: [Text]) -> List<Text> {
-  proved require @is_right_for(graph) and has_no_repeats(names)
+pub fn Goal.sift(
+  self,
+  graph: Graph,
+  trail: Trail,
+  left: Int,
+  names: [Text],
+  edit dead: DeadEnds,
+) -> List<Text> {
+  proved require @is_right_for(graph) and @can_skip(graph, dead) and has_no_repeats(names)
+  claim @can_skip(graph, dead)
   claim has_no_repeats(result)
   claim every name in result { names.has(name) and left >= 0 and not trail.names.has(name) }
   claim every way: List<Text> {
     if @is_way(graph, trail.names, left, way) and names.has(way[0]) { result.has(way[0]) }
   }
 
-  var found = List<Text>(), dead = DeadEnds()
+  var found = List<Text>()
   for done, name in names {
-    invariant @can_skip(graph, trail, left, dead)
+    invariant @can_skip(graph, dead)
     invariant every other in found {
       names[..done].has(other) and left >= 0 and not trail.names.has(other)
     }

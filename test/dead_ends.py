@@ -6,7 +6,7 @@ import random
 import subprocess
 
 PROGRAM = os.environ["PROGRAM"]
-SECONDS = 20  # Each query needs well under one. A pass over the crowd for each card takes minutes.
+SECONDS = 20  # Each query needs one or two. A pass over the crowd for each card takes minutes.
 CARDS = [f"c{n:05}" for n in range(60_000)]
 rng = random.Random(1)
 stores = (f"game{n}" for n in itertools.count())
