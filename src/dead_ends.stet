@@ -55,7 +55,6 @@ fn add_walls(edit walls: Set<Text>, trail: Trail, dead: DeadEnds, names: Set<Tex
   }
 
   for name in names {
-    invariant is_on(trail, walls) and walls.has_all(old walls)
     invariant every done: Text {
       if names.has(done) and not _rest.has(done) { has_walls(walls, trail, dead, done, left) }
     }

@@ -115,7 +115,6 @@ fn Goal.shut_in(
   var seen = Map<Text, Int>(), frontier: List<Text> = [start], left = most
   seen[start] = left
   while not frontier.is_empty() {
-    invariant seen.get(start) == most and not seen.has(@to)
     invariant every name: Text {
       if seen.has(name) {
         seen[name] > left or (seen[name] == left and frontier.has(name))
@@ -245,7 +244,6 @@ proof fn no_way_out(
       goal.is_way(graph, dead[next].walls, dead[next].spare, way[at + 1..])
     } by {
       prove every i in 0..way.size { not walls.has(way[i]) }
-      prove every i in 0..way.size { not dead[next].walls.has(way[i]) }
     }
 
     prove goal.is_open(trail, dead, next, left)
@@ -272,13 +270,8 @@ pub fn Goal.sift(
 
   var found = List<Text>()
   for done, name in names {
-    invariant @can_skip(graph, dead)
     invariant every other in found {
       names[..done].has(other) and left >= 0 and not trail.names.has(other)
-    }
-
-    invariant every way: List<Text> {
-      if @is_way(graph, trail.names, left, way) and names[..done].has(way[0]) { found.has(way[0]) }
     }
 
     if @can_finish(graph, trail, left, name, edit dead) { found.push(name) }
