@@ -162,6 +162,12 @@ test "after any commands, every query agrees with a plain model" (actions: Actio
   })
 }
 
+test "a store can be named with a dot at the end" with scenarios {
+  with_game(() => {
+    expect run_command("game/. neighbors salve") == run_command("game neighbors salve")
+  })
+}
+
 test "missing files and folders" with scenarios {
   with_game(() => {
     expect run_command("typo status") == complaint(2, "typo isn't a store; `init` makes one")
