@@ -168,6 +168,18 @@ test "a store can be named with a dot at the end" with scenarios {
   })
 }
 
+test "every command works however the store's folder is spelled" with scenarios {
+  with_game(() => {
+    folder = each("", "./", "game/../", "/here/") + "new" + each("", "/", "/.", "/./", "//", "/./.")
+    for command in every_command {
+      answer = run_command("{folder} {command}")
+      expect answer.exit_code == 0 and answer == run_command("plain {command}")
+    }
+
+    expect run_command("new export") == run_command("game export")
+  })
+}
+
 test "missing files and folders" with scenarios {
   with_game(() => {
     expect run_command("typo status") == complaint(2, "typo isn't a store; `init` makes one")
