@@ -258,8 +258,10 @@ fn remove_leftovers(folder: Path, head: Head) {
 
 fn remove_log(folder: Path, name: Str) { io.remove("{folder}/{name}") }
 
+// Without the dot, this would make a file of a missing folder's name. A bare slash would stop that
+// too, but it makes an invalid path of a folder that's given as game/.
 fn lock(folder: Path, shared: Bool) -> io.Lock {
-  io.lock("{folder}/", shared: shared) catch io.Error { reason: :missing | :not_folder, .. } {
+  io.lock("{folder}/.", shared: shared) catch io.Error { reason: :missing | :not_folder, .. } {
     fail NotAStore {}
   }
 }
