@@ -10,6 +10,12 @@
   isn't. The later batches then look just like one whose commit was killed, so the store answers as
   of that head, and the next commit cuts them off. Telling the two apart would take a second mark on
   the disk for each commit. An old head is noticed once compaction has replaced its log.
+- **Should a commit notice that its store's folder was replaced while it ran?** It doesn't. It
+  checks its batch against the old folder and writes to the new one, where it can overwrite a
+  committed batch without a word. Holding the folder open for the whole command would prevent that.
+- **Should a copy that's made of hard links, as by `cp -al`, be a store of its own?** It isn't, since
+  the two share one log. A commit to one cuts off the batches that only the other has, and that one
+  is then reported as damaged. A commit could start a new log whenever the old one is shared.
 
 ## Rules that must always hold
 1. A batch is there whole or not at all, whenever the process is killed, even during recovery.
@@ -36,7 +42,8 @@
   don't, so `export` works on a disk that can no longer be written.
 - Only `init` makes a store. On a sound store it changes nothing, and it refuses any other
   folder that has files in it.
-- A damaged store is never repaired or written to. Restore its whole folder from a copy.
+- A damaged store is never repaired or written to. Restore its whole folder from a copy, while no
+  command is running on it.
 - A folder that has a `log.N` is a damaged store if it lacks `head`, or the log that `head` names.
 - In a store's folder, `log.0`, `log.1` and so on, up to one past the current log, are the store's
   own, and a change removes those that it doesn't need. It leaves other files, such as `log.007`.
