@@ -1,21 +1,7 @@
 # Notes
 
 ## Open questions about the spec
-- **Do both halves of a reference have to be on the disk?** The spec leaves the file layout open,
-  and lets recovery rebuild a half. So the files hold each reference once, and opening the store
-  builds both lists from that record. No crash can leave half of one.
-- **What does a path's length count, and which way does it go?** It counts references, and follows
-  them only in their own direction. The one path from a component to itself has length 0.
-- **Should an old `head` be noticed, if someone puts it back beside the log that it names?** It
-  isn't. The later batches then look just like one whose commit was killed, so the store answers as
-  of that head, and the next commit cuts them off. Telling the two apart would take a second mark on
-  the disk for each commit. An old head is noticed once compaction has replaced its log.
-- **Should a commit notice that its store's folder was replaced while it ran?** It doesn't. It
-  checks its batch against the old folder and writes to the new one, where it can overwrite a
-  committed batch without a word. Holding the folder open for the whole command would prevent that.
-- **Should a copy that's made of hard links, as by `cp -al`, be a store of its own?** It isn't, since
-  the two share one log. A commit to one cuts off the batches that only the other has, and that one
-  is then reported as damaged. A commit could start a new log whenever the old one is shared.
+None.
 
 ## Rules that must always hold
 1. A batch is there whole or not at all, whenever the process is killed, even during recovery.
@@ -25,6 +11,17 @@
 5. A path query gives me every path within my limit, each once, and nothing else.
 6. No path visits a component twice, even when rules refer to each other.
 7. If the files are damaged I'm told so. I never get an answer from part of my prototype.
+8. `due` lists a card exactly when it, or something that it leads to, has changed since I last
+   checked it.
+9. Once a card is due, it stays due until I check it or delete it.
+10. Checks are kept or lost with the rest of their batch, and neither compaction nor recovery alters
+    what's due, or why.
+
+Three things are unsupported, and after any of them rules 1, 2, 7 and 10 don't hold. README.md says
+how to copy and restore a store safely.
+- Putting back an old `head`. Beside its own log it isn't noticed, and the later batches are lost.
+- Replacing a store's folder while a command runs. A commit can overwrite a batch in the new one.
+- Committing to a store that shares its log with a hard-linked copy. That can damage the other one.
 
 ## Other rules
 - Cards and rules share one set of names, which are compared byte by byte, so case matters.
@@ -33,6 +30,20 @@
 - A card can't become a rule, or a rule a card, without being deleted first.
 - Any component may refer to any other, or to itself. A reference to itself doesn't stop a delete.
 - Linking twice makes one reference. Unlinking or deleting what isn't there refuses the batch.
+- The files hold one record for each reference, and both of its lists are built from that.
+- A path's length counts its references, which it follows only in their own direction. The one path
+  from a component to itself has length 0.
+- A component changes when it's added, gets a different text, gains or loses one of its own
+  references, or is named by `changed`. Changing it back is another change. Giving it what it
+  already has is no change, and nor is being pointed to or checked.
+- `checked` and `checked-all` count as of their own line, so a later line of the same batch can make
+  a card due again. `checked` of a rule or a missing name refuses the batch, and so does `changed`
+  of a missing name. Deleting a card forgets its check.
+- A card's reasons are those of itself and all that it now leads to that have changed since its last
+  check. If it has never been checked, as in a store from before there were checks, they all are.
+- `due` shows a reason by its shortest path, and of those the first, name by name. Its lines come
+  shortest first, and then in that order. Naming a rule is refused.
+- `export` has no checks unless it's given `--checks`, which adds at most two lines for a component.
 - Every commit takes the next number, even if its batch changes nothing.
 - A query that names a missing component is refused. One that finds nothing prints nothing, and
   exits with 0.
