@@ -25,9 +25,18 @@ expect 0 'committed batch 1\n' game commit first.txt
 expect 1 '' game commit < refused.txt
 expect 0 'rule burn\n<- card fireball\n' game neighbors burn
 
+# A copy that's made as README.md says is a store of its own.
+cp -a game backup
+printf 'delete fireball\nend\n' | expect 0 'committed batch 2\n' game commit
+
 printf 'junk' > game/head
 expect 3 '' game status
 
 rm game/head
 expect 3 '' game status
 expect 3 '' game init
+
+mv game game.broken && cp -a backup game
+expect 0 'batches 1\ncards 1\nrules 1\nreferences 1\n' game status
+expect 0 'committed batch 2\n' game commit first.txt
+expect 0 'batches 1\ncards 1\nrules 1\nreferences 1\n' backup status
