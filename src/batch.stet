@@ -100,5 +100,8 @@ pub fn line_of(change: Change) -> Text {
     :delete(name) => "delete {name}"
     :link(from, to) => "link {from} {to}"
     :unlink(from, to) => "unlink {from} {to}"
+    :checked(card) => "checked {card}"
+    :checked_all => "checked-all"
+    :changed(name) => "changed {name}"
   }
 }

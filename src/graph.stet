@@ -4,11 +4,20 @@ import ./history { History, all_fit, builds, entry_in, refers_in }
 
 pub type Kind = card | rule
 
+// How many times a graph's components have changed. Only the order of two Times means anything, and
+// they aren't saved: replaying the log counts them again.
+pub type Time = Int where it >= 0
+
+pub const never_checked = 0  // This is before any component was added.
+
 pub data Component {
   kind: Kind,
   text: Text,
-  outgoing: Set<Text> = Set(),  // what it points to
-  incoming: Set<Text> = Set(),  // what points to it
+  added_at: Time,
+  changed_at: Time,
+  checked_at: Time = never_checked,  // by its own name; see `Graph.last_check`
+  outgoing: Set<Text> = Set(),       // what it points to
+  incoming: Set<Text> = Set(),       // what points to it
 }
 
 pub type Change =
@@ -16,12 +25,16 @@ pub type Change =
   | delete(name: Text)
   | link(from: Text, to: Text)
   | unlink(from: Text, to: Text)
+  | checked(card: Text)
+  | checked_all
+  | changed(name: Text)  // Counts as a change, though the component stays as it is.
 
 pub type Refusal =
   | unknown(name: Text)
   | other_kind(name: Text, kind: Kind)
   | not_linked(from: Text, to: Text)
   | still_referenced(name: Text, sources: List<Text>)
+  | not_a_card(name: Text)
 
 // The change at this index is the first that doesn't fit.
 pub data Rejected { index: Size, refusal: Refusal }
@@ -32,6 +45,7 @@ pub fn Refusal.message(self) -> Text {
     :other_kind(name, kind) => "{name} is already a {kind.name}"
     :not_linked(from, to) => "{from} doesn't point to {to}"
     :still_referenced(name, sources) => "{name} is still referred to by {first_few(sources)}"
+    :not_a_card(name) => "{name} is a rule, and only cards are checked"
   }
 }
 
@@ -41,7 +55,12 @@ fn first_few(names: [Text]) -> Text {
   shown.join(", ") + more
 }
 
-pub type Graph { pub readonly components: Map<Text, Component> = Map() }
+pub type Graph {
+  pub readonly components: Map<Text, Component> = Map(),
+  now: Time = 0,
+  // This is kept once, and not on each card, since every command replays every `checked-all`.
+  all_checked_at: Time = never_checked,
+}
   // Every reference is listed at both ends, and both of those components exist.
   claim is_paired(@components)
 
@@ -65,6 +84,27 @@ pub fn Graph.component(self, name: Str) -> read Component {
   @components.get(name) else fail Refusal.unknown(name)
 }
 
+pub fn Graph.card(self, name: Str) -> read Component {
+  component = @component(name)
+  if component.kind is :rule { fail Refusal.not_a_card(name) }
+  component
+}
+
+pub fn Graph.is_card(self, name: Str) -> Bool {
+  @components.get(name) is some(component) and component.kind is :card
+}
+
+// When one of this graph's cards was last checked, by its name or along with all the others.
+pub fn Graph.last_check(self, card: Component) -> Time {
+  if card.added_at > @all_checked_at { return card.checked_at }
+  max(card.checked_at, @all_checked_at)
+}
+
+// The card has been checked since the component last changed, whether or not it leads there.
+pub fn Graph.has_seen(self, card: Str, name: Str) -> Bool {
+  @is_card(card) and @has(name) and @components[name].changed_at <= @last_check(@components[card])
+}
+
 pub fn Graph.refers(self, from: Str, to: Str) -> Bool {
   @components.get(from) is some(source) and source.outgoing.has(to)
 }
@@ -81,6 +121,9 @@ pub spec fn Graph.accepts(self, change: Change) -> Bool {
       and every source: Text { source == name or not @refers(source, name) }
     :link(from, to) => @has(from) and @has(to)
     :unlink(from, to) => @refers(from, to)
+    :checked(card) => @is_card(card)
+    :checked_all => true
+    :changed(name) => @has(name)
   }
 }
 
@@ -88,7 +131,7 @@ spec fn Graph.has_after(self, change: Change, name: Str) -> Bool {
   match change {
     :put(added, _, _) => name == added or @has(name)
     :delete(deleted) => name != deleted and @has(name)
-    :link(_, _) | :unlink(_, _) => @has(name)
+    :link(_, _) | :unlink(_, _) | :checked(_) | :checked_all | :changed(_) => @has(name)
   }
 }
 
@@ -102,7 +145,7 @@ pub spec fn Graph.entry_after(self, change: Change, name: Str) -> (Kind, Text)? 
 
 pub spec fn Graph.refers_after(self, change: Change, from: Str, to: Str) -> Bool {
   match change {
-    :put(_, _, _) => @refers(from, to)
+    :put(_, _, _) | :checked(_) | :checked_all | :changed(_) => @refers(from, to)
     :delete(deleted) => from != deleted and @refers(from, to)
     :link(source, target) => (from == source and to == target) or @refers(from, to)
     :unlink(source, target) => not (from == source and to == target) and @refers(from, to)
@@ -132,6 +175,9 @@ pub fn Graph.apply(edit self, change: Change) {
     :delete(name) => @delete(name)
     :link(from, to) => @link(from, to)
     :unlink(from, to) => @unlink(from, to)
+    :checked(card) => @check(card)
+    :checked_all => @all_checked_at = @now
+    :changed(name) => @mark_changed(name)
   }
 }
 
@@ -172,12 +218,20 @@ pub fn Graph.apply_all(edit self, changes: [Change]) {
   }
 }
 
+fn Component.note_change(edit self, edit now: Time) {
+  now += 1
+  @changed_at = now
+}
+
 fn Graph.put(edit self, name: Str, kind: Kind, text: Str) {
   if edit @components.get(name) is some(component) {
     if component.kind != kind { fail Refusal.other_kind(name, component.kind) }
+    if component.text == text { return }
     component.text = text
+    component.note_change(edit @now)
   } else {
-    @components[name] = Component { kind, text }
+    @now += 1
+    @components[name] = Component { kind, text, added_at: @now, changed_at: @now }
   }
 }
 
@@ -224,7 +278,9 @@ fn Graph.delete(edit self, name: Str) {
 fn Graph.link(edit self, from: Str, to: Str) {
   if not @has(from) { fail Refusal.unknown(from) }
   if not @has(to) { fail Refusal.unknown(to) }
-  @components[from].outgoing.add(to)
+  edit source = @components[from]
+  if not source.outgoing.add(to) { return }
+  source.note_change(edit @now)
   @components[to].incoming.add(from)
 }
 
@@ -232,8 +288,20 @@ fn Graph.unlink(edit self, from: Str, to: Str) {
   if not @has(from) { fail Refusal.unknown(from) }
   if not @has(to) { fail Refusal.unknown(to) }
   if not @refers(from, to) { fail Refusal.not_linked(from, to) }
-  @components[from].outgoing.swap_remove(to)
+  edit source = @components[from]
+  source.outgoing.swap_remove(to)
+  source.note_change(edit @now)
   @components[to].incoming.swap_remove(from)
+}
+
+fn Graph.check(edit self, card: Str) {
+  _ = @card(card)
+  @components[card].checked_at = @now
+}
+
+fn Graph.mark_changed(edit self, name: Str) {
+  if not @has(name) { fail Refusal.unknown(name) }
+  @components[name].note_change(edit @now)
 }
 
 // Returns changes that build this graph from an empty one, in order of their names.

@@ -8,6 +8,18 @@ fn fireball_and_burn() -> Graph {
   graph_of([:put("fireball", :card, "Burn 3."), :put("burn", :rule, ""), :link("fireball", "burn")])
 }
 
+// All that a graph has of its components, but for their Times.
+fn prototype_of(graph: Graph) -> Map<Text, Component> {
+  Map.of_pairs(
+    graph.components.map(
+      (name, component) => (
+        copy name,
+        Component { ..component, added_at: 0, changed_at: 0, checked_at: 0 },
+      )
+    )
+  )
+}
+
 test "a reference is listed at both ends, once" {
   var graph = fireball_and_burn()
   graph.apply(:link("fireball", "burn"))
@@ -31,6 +43,9 @@ test "each refusal says what's wrong" {
   expect graph.apply(:unlink("burn", "fireball")) fails Refusal.not_linked("burn", "fireball")
   expect graph.apply(:put("burn", :card, "")) fails Refusal.other_kind("burn", :rule)
   expect graph.apply(:delete("burn")) fails Refusal.still_referenced("burn", ["fireball"])
+  expect graph.apply(:checked("burn")) fails Refusal.not_a_card("burn")
+  expect graph.apply(:checked("ice")) fails Refusal.unknown("ice")
+  expect graph.apply(:changed("ice")) fails Refusal.unknown("ice")
 }
 
 expect Refusal.still_referenced("turn", ["a", "b", "c", "d", "e", "f", "g"]).message()
@@ -43,7 +58,42 @@ test "a deleted component takes its own references with it, even one to itself" 
   expect graph.components["burn"].incoming.is_empty()
 
   graph.apply(:put("fireball", :card, ""))
-  expect graph.components["fireball"] == Component { kind: :card, text: "" }
+  expect prototype_of(graph)["fireball"]
+    == Component { kind: :card, text: "", added_at: 0, changed_at: 0 }
+}
+
+// Checks fireball, applies the changes, and returns the components that it then hasn't seen.
+fn unseen_after(changes: [Change]) -> List<Text> {
+  var graph = fireball_and_burn()
+  graph.apply(:checked("fireball"))
+  graph.apply_all(changes)
+  graph.components.keys().filter(name => not graph.has_seen("fireball", name)).sorted()
+}
+
+test "a component changes when it's added, reworded, or gains or loses a reference" {
+  expect unseen_after([:put("ice", :card, "")]) == ["ice"]
+  expect unseen_after([:put("burn", :rule, "Ouch.")]) == ["burn"]
+  expect unseen_after([:link("burn", "fireball")]) == ["burn"]
+  expect unseen_after([:unlink("fireball", "burn")]) == ["fireball"]
+  expect unseen_after([:changed("burn")]) == ["burn"]
+}
+
+test "giving a component what it has is no change, but changing it back is" {
+  expect unseen_after([:put("fireball", :card, "Burn 3."), :link("fireball", "burn")]).is_empty()
+  expect unseen_after([:put("burn", :rule, "Ouch."), :put("burn", :rule, "")]) == ["burn"]
+  expect unseen_after([:unlink("fireball", "burn"), :link("fireball", "burn")]) == ["fireball"]
+}
+
+test "a check covers the changes before it, and none after it" {
+  check: Change = each(:checked("fireball"), :checked_all)
+  expect unseen_after([:changed("burn"), check]).is_empty()
+  expect unseen_after([check, :changed("burn")]) == ["burn"]
+}
+
+test "deleting a card forgets its check, however it was checked" {
+  check: Change = each(:checked("fireball"), :checked_all)
+  expect unseen_after([check, :delete("fireball"), :put("fireball", :card, "Burn 3.")])
+    == ["burn", "fireball"]
 }
 
 type Name = a | b | c
@@ -61,6 +111,6 @@ test "a graph's changes build the same graph" (steps: List<Step>) {
       continue
     }
 
-    expect graph_of(graph.as_changes()).components == graph.components
+    expect prototype_of(graph_of(graph.as_changes())) == prototype_of(graph)
   }
 }

@@ -15,6 +15,10 @@ pub spec fn entry_in(changes: [Change], name: Str) -> (Kind, Text)? {
   }
 }
 
+pub spec fn is_card_in(changes: [Change], name: Str) -> Bool {
+  entry_in(changes, name) is some(entry) and entry.0 is :card
+}
+
 // A reference is there if it was linked, and hasn't since been unlinked or lost its source.
 pub spec fn refers_in(changes: [Change], from: Str, to: Str) -> Bool {
   last = changes.last() else return false
@@ -33,6 +37,9 @@ pub spec fn fits_after(earlier: [Change], change: Change) -> Bool {
       and every source: Text { source == name or not refers_in(earlier, source, name) }
     :link(from, to) => entry_in(earlier, from) is not none and entry_in(earlier, to) is not none
     :unlink(from, to) => refers_in(earlier, from, to)
+    :checked(card) => is_card_in(earlier, card)
+    :checked_all => true
+    :changed(name) => entry_in(earlier, name) is not none
   }
 }
 
