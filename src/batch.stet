@@ -11,8 +11,9 @@ pub data Unfinished {}
 
 pub table Problem | message: Str {
   not_utf8        | "this isn't UTF-8"
-  unknown_change  | "expected card, rule, link, unlink, delete or end"
+  unknown_change  | "expected card, rule, link, unlink, delete, checked, checked-all, changed or end"
   needs_name      | "expected a name, and then any text"
+  needs_no_name   | "expected nothing after `checked-all`"
   needs_one_name  | "expected exactly one name"
   needs_two_names | "expected exactly two names"
   bad_name        | "a name can't have spaces or control characters in it"
@@ -57,7 +58,11 @@ fn parse_change(line: Str) -> Change {
     ("unlink", [from, to]) => :unlink(parse_name(from), parse_name(to))
     ("link" | "unlink", _) => fail Problem.needs_two_names
     ("delete", [name]) => :delete(parse_name(name))
-    ("delete", _) => fail Problem.needs_one_name
+    ("checked", [card]) => :checked(parse_name(card))
+    ("changed", [name]) => :changed(parse_name(name))
+    ("delete" | "checked" | "changed", _) => fail Problem.needs_one_name
+    ("checked-all", []) => :checked_all
+    ("checked-all", _) => fail Problem.needs_no_name
     ("end", _) => fail Problem.after_end
     else => fail Problem.unknown_change
   }

@@ -6,6 +6,9 @@ const every_kind_of_line = """
   link fireball burn
   unlink fireball burn
   delete burn
+  checked fireball
+  checked-all
+  changed fireball
   end
   """
 
@@ -17,8 +20,11 @@ test "reads each kind of change, and remembers its line" {
       :link("fireball", "burn"),
       :unlink("fireball", "burn"),
       :delete("burn"),
+      :checked("fireball"),
+      :checked_all,
+      :changed("fireball"),
     ],
-    line_numbers: [3, 4, 5, 6, 7],
+    line_numbers: [3, 4, 5, 6, 7, 8, 9, 10],
   }
 }
 
@@ -45,6 +51,9 @@ expect problem_in([0xff]) == :not_utf8
 expect problem_in("spell a") == :unknown_change
 expect problem_in("card") == :needs_name
 expect problem_in("delete a b") == :needs_one_name
+expect problem_in("checked") == :needs_one_name
+expect problem_in("changed a b") == :needs_one_name
+expect problem_in("checked-all a") == :needs_no_name
 expect problem_in("link a") == :needs_two_names
 expect problem_in("unlink a b c") == :needs_two_names
 expect problem_in("card a\u{1b}[2J") == :bad_name
@@ -54,7 +63,7 @@ expect problem_in("end now") == :after_end
 expect parse("end\n\ncard a") fails BadLine { line_number: 3, problem: :after_end }
 
 test "whatever is accepted is written back as the same changes" (operands: Text) {
-  verb = each("card", "rule", "link", "unlink", "delete")
+  verb = each("card", "rule", "link", "unlink", "delete", "checked", "checked-all", "changed")
   batch = parse("{verb} {operands}\nend") catch _ { return }
   expect parse(text_of(batch.changes)).changes == batch.changes
 }

@@ -1,5 +1,5 @@
 // Graphs for the tests of queries, and a slow and obvious way to find their paths.
-import ./graph { Graph }
+import ./graph { Component, Graph }
 
 // With so few names, generated references often make cycles.
 pub type Name = a | b | c | d | e | f
@@ -37,4 +37,16 @@ pub fn model_paths(
     .filter(row => row.last() == to and row.size - 1 <= limit)
     .map(row => row.map(name => "{name.name}"))
     .sorted()
+}
+
+// All that a graph has of its components, but for their Times.
+pub fn prototype_of(graph: Graph) -> Map<Text, Component> {
+  Map.of_pairs(
+    graph.components.map(
+      (name, component) => (
+        copy name,
+        Component { ..component, added_at: 0, changed_at: 0, checked_at: 0 },
+      )
+    )
+  )
 }

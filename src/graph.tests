@@ -1,3 +1,5 @@
+import ./examples { prototype_of }
+
 fn graph_of(changes: [Change]) -> Graph {
   var graph = Graph.new()
   graph.apply_all(changes)
@@ -6,18 +8,6 @@ fn graph_of(changes: [Change]) -> Graph {
 
 fn fireball_and_burn() -> Graph {
   graph_of([:put("fireball", :card, "Burn 3."), :put("burn", :rule, ""), :link("fireball", "burn")])
-}
-
-// All that a graph has of its components, but for their Times.
-fn prototype_of(graph: Graph) -> Map<Text, Component> {
-  Map.of_pairs(
-    graph.components.map(
-      (name, component) => (
-        copy name,
-        Component { ..component, added_at: 0, changed_at: 0, checked_at: 0 },
-      )
-    )
-  )
 }
 
 test "a reference is listed at both ends, once" {

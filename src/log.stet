@@ -6,6 +6,7 @@
 // an old head that's put back beside its own log looks like a crash.
 import bytes { Bytes }
 import crc
+import ./checks
 import ./graph { Change, Graph, Rejected }
 import ./history { History, all_fit, are_alike, builds }
 
@@ -277,7 +278,7 @@ fn snapshot_of(head: Head, graph: Graph) -> Update {
     if builds(past.changes, graph) { result.head.holds(result.record, past.changes) }
   }
 
-  changes = graph.as_changes()
+  changes = checks.with_checks(graph)
   record = record_of(changes)
   next = head.with_snapshot(record)
   prove every past: History {

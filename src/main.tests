@@ -5,7 +5,7 @@ import server/scenarios {
   remove_file, run_command, start_command, write_file,
 }
 import ./examples { Name }
-import ./model { Line, Model }
+import ./model { Line, Model, opening }
 
 const prototype = """
   rule burn Lose 1 life each turn.
@@ -135,10 +135,7 @@ test "after any commands, every query agrees with a plain model" (actions: Actio
   scenarios.run(main, autostart: false, () => {
     var model = Model()
     expect run_command("game init") == CommandResult {}
-    commit_to_both(
-      edit model,
-      Name.all[..5].map(name => Line.put(name, if Int(name) < 3 { :card } else { :rule }, :short)),
-    )
+    commit_to_both(edit model, opening())
     for action in actions {
       match action {
         :commit(lines) => commit_to_both(edit model, lines)

@@ -1,10 +1,19 @@
 // A slow and obvious prototype, written from README.md, to compare the commands' output with.
 import ./examples { Name, model_paths }
+import ./batch
+import ./graph { Graph, Refusal }
 
 pub type Sort = card | rule
 pub type Wording = blank | short | other
 
-pub type Line = put(Name, Sort, Wording) | delete(Name) | link(Name, Name) | unlink(Name, Name)
+pub type Line =
+  | put(Name, Sort, Wording)
+  | delete(Name)
+  | link(Name, Name)
+  | unlink(Name, Name)
+  | checked(Name)
+  | checked_all
+  | changed(Name)
 
 pub fn Line.text(self) -> Text {
   match self {
@@ -13,13 +22,33 @@ pub fn Line.text(self) -> Text {
     :delete(name) => "delete {name.name}"
     :link(from, to) => "link {from.name} {to.name}"
     :unlink(from, to) => "unlink {from.name} {to.name}"
+    :checked(card) => "checked {card.name}"
+    :checked_all => "checked-all"
+    :changed(name) => "changed {name.name}"
   }
+}
+
+// Adds the cards a, b and c and the rules d and e, so that most generated lines fit.
+pub fn opening() -> List<Line> {
+  Name.all[..5].map(name => Line.put(name, if Int(name) < 3 { :card } else { :rule }, :short))
+}
+
+// Returns the real graph that the opening and these lines build. Those that don't fit are skipped.
+pub fn graph_after(lines: [Line]) -> Graph {
+  var graph = Graph.new()
+  for line in opening() + lines {
+    parsed = batch.parse("{line.text()}\nend") catch _ { panic("each Line is well formed") }
+    graph.apply(parsed.changes[0]) catch Refusal(_) {}
+  }
+
+  graph
 }
 
 pub type Model {
   batches: Int = 0,
   parts: Map<Name, (Sort, Wording)> = Map(),
   links: List<(Name, Name)> = [],
+  since_check: Map<Name, Set<Name>> = Map(),  // what has changed, for each card that was checked
 }
 
 pub fn Model.new() -> Model { Model {} }
@@ -40,25 +69,44 @@ fn Model.apply(edit self, line: Line) -> Bool {
   match line {
     :put(name, sort, wording) => {
       if @parts.has(name) and @parts[name].0 != sort { return false }
+      if @parts.get(name) != (sort, wording) { @change(name) }
       @parts[name] = (sort, wording)
     }
     :delete(name) => {
       @links.retain(link => link.0 != name)
       if not @parts.has(name) or @links.any(link => link.1 == name) { return false }
       @parts.swap_remove(name)
+      @since_check.swap_remove(name)
     }
     :link(from, to) => {
       if not (@parts.has(from) and @parts.has(to)) { return false }
+      if not @links.has((from, to)) { @change(from) }
       @links.push_unique((from, to))
     }
     :unlink(from, to) => {
       if not @links.has((from, to)) { return false }
       @links.retain(link => link != (from, to))
+      @change(from)
+    }
+    :checked(card) => {
+      if not @cards().has(card) { return false }
+      @since_check[card] = Set()
+    }
+    :checked_all => for card in @cards() { @since_check[card] = Set() }
+    :changed(name) => {
+      if not @parts.has(name) { return false }
+      @change(name)
     }
   }
 
   true
 }
+
+fn Model.change(edit self, name: Name) {
+  for card in @since_check.keys() { @since_check[card].add(name) }
+}
+
+pub fn Model.cards(self) -> List<Name> { @names().filter(name => @parts[name].0 is :card) }
 
 pub fn Model.names(self) -> List<Name> { Name.all.filter(name => @parts.has(name)) }
 

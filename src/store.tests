@@ -1,6 +1,7 @@
 import file_details
 import system { FakeDisk }
 import unix
+import ./examples { prototype_of }
 
 with Fs, Disk, FileInfo, FileControl = FakeDisk.new()
 
@@ -119,11 +120,20 @@ test "compaction keeps the contents and the count of batches, and drops what's d
   before = open("game")
   compact("game")
 
-  expect open("game").graph.components == before.graph.components
+  expect prototype_of(open("game").graph) == prototype_of(before.graph)
   expect io.list_names("game") == ["head", "log.1"]
   expect not io.read("game/log.1").contains("secret")
   expect commit("game", [:delete("fireball")]) == 4
   expect names() == ["burn"]
+}
+
+test "compaction keeps what a card has seen, and what it hasn't" {
+  store_with_burn()
+  _ = commit("game", fireball() + [:checked_all, :changed("burn")])
+  compact("game")
+
+  graph = open("game").graph
+  expect graph.has_seen("fireball", "fireball") and not graph.has_seen("fireball", "burn")
 }
 
 test "rewriting a rule again and again doesn't fill the disk" {

@@ -1,0 +1,37 @@
+import ./examples { Name }
+import ./model { Line, graph_after }
+
+test "a graph that was never checked is written as it always was" {
+  graph = graph_after([:put(:a, :card, :short), :changed(:a)])
+  expect with_checks(graph) == graph.as_changes()
+}
+
+test "only the last change and the last check are written, in their order" {
+  graph = graph_after([
+    :changed(:e),
+    :checked_all,
+    :changed(:d),
+    :checked(:a),
+    :changed(:d),
+    :checked(:a),
+    :changed(:b),
+  ])
+  expect with_checks(graph)
+    == graph.as_changes()
+      + [:checked("b"), :checked("c"), :changed("d"), :checked("a"), :changed("b")]
+}
+
+test "with its checks, a graph is built again with all that each card has seen" (
+  lines: List<Line>,
+) {
+  graph = graph_after(lines)
+  var rebuilt = Graph.new()
+  rebuilt.apply_all(with_checks(graph))
+
+  expect rebuilt.as_changes() == graph.as_changes()
+  for card in Name.all {
+    for name in Name.all {
+      expect rebuilt.has_seen(card.name, name.name) == graph.has_seen(card.name, name.name)
+    }
+  }
+}
