@@ -7,6 +7,7 @@ import ./graph { Graph, Refusal, Rejected }
 import ./log
 import ./paths
 import ./reach { Length }
+import ./reasons
 import ./report
 import ./store
 
@@ -48,6 +49,7 @@ type Command =
   | neighbors(name: Text)  // show a component, what it points to and what points to it
   | affected(name: Text, Reach)  // list the cards that lead to a component, nearest first
   | paths(from: Text, to: Text, Limit)  // list every path between two components
+  | due(card: Text, Reach)  // list what has changed since a card was checked
   | export  // print a batch that builds the whole prototype
   | compact  // free the room that old batches take
 
@@ -81,6 +83,7 @@ fn run(folder: Path, command: Command) {
     :neighbors(name) => print(report.neighbors(store.open(folder).graph, name))
     :affected(name, Reach { max }) => print(report.affected(store.open(folder).graph, name, max))
     :paths(from, to, Limit { max }) => print_paths(store.open(folder).graph, from, to, max)
+    :due(card, Reach { max }) => print_reasons(store.open(folder).graph, card, max)
     :export => print(batch.text_of(store.open(folder).graph.as_changes()))
     :compact => store.compact(folder)
   }
@@ -92,6 +95,10 @@ fn print(text: Str) { io.with_stdout(add => add(text)) }
 fn print_paths(graph: Graph, from: Str, to: Str, limit: Length) {
   var search = paths.Search(graph, from, to, limit)
   io.with_stdout(add => while search.next() is some(path) { add(report.path(path)) })
+}
+
+fn print_reasons(graph: Graph, card: Str, limit: Length?) {
+  io.with_stdout(add => reasons.each_path(graph, card, limit, path => add(report.path(path))))
 }
 
 fn commit(folder: Path, file: Path?) {

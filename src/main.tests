@@ -5,7 +5,7 @@ import server/scenarios {
   remove_file, run_command, start_command, write_file,
 }
 import ./examples { Name }
-import ./model { Line, Model, opening }
+import ./model { Line, Model, lines_of, opening }
 
 const prototype = """
   rule burn Lose 1 life each turn.
@@ -68,6 +68,22 @@ test "paths lists those within the limit, and doesn't go round a cycle" with sce
     expect run_command("game paths ice burn --max 1")
       == complaint(1, "there's no card or rule named ice")
     expect run_command("game paths salve burn").exit_code == 2
+  })
+}
+
+test "due lists a card's reasons, until it's checked" with scenarios {
+  with_game(() => {
+    expect run_command("game due salve")
+      == printed("salve\nsalve -> burn\nsalve -> burn -> damage\n")
+    expect commit_text("checked salve\nend").exit_code == 0
+    expect run_command("game due salve") == printed("")
+    expect commit_text("changed damage\nchanged fireball\nend").exit_code == 0
+    expect run_command("game due salve") == printed("salve -> burn -> damage\n")
+    expect run_command("game due salve --max 1") == printed("")
+    expect run_command("game due burn")
+      == complaint(1, "burn is a rule, and only cards are checked")
+    expect run_command("game due ice") == complaint(1, "there's no card or rule named ice")
+    expect run_command("game due salve --max -1").exit_code == 2
   })
 }
 
@@ -149,6 +165,10 @@ test "after any commands, every query agrees with a plain model" (actions: Actio
     }
 
     expect run_command("game status") == printed(model.status())
+    for card in model.cards() {
+      expect run_command("game due {card.name}") == printed(lines_of(model.reasons(card, none)))
+    }
+
     names = model.names()
     for name in names {
       expect run_command("game neighbors {name.name}") == printed(model.neighbors(name))
@@ -238,6 +258,7 @@ const every_command: List<Text> = [
   "neighbors burn",
   "affected burn",
   "paths salve damage --max 2",
+  "due salve",
   "export",
 ]
 
@@ -259,7 +280,8 @@ test "every command reports a damaged store, and leaves its files alone" with sc
 
 test "a query whose reader goes away ends quietly" with scenarios {
   with_game(() => {
-    process = start_command(each("game export", "game paths salve damage --max 2"))
+    process =
+      start_command(each("game export", "game paths salve damage --max 2", "game due salve"))
     process.close_output()
     expect process.wait_for_exit(1m) == 141
   })

@@ -53,6 +53,13 @@ pub type Model {
 
 pub fn Model.new() -> Model { Model {} }
 
+// Returns the model of what `graph_after` builds.
+pub fn model_after(lines: [Line]) -> Model {
+  var model = Model()
+  for line in opening() + lines { _ = model.commit([line]) }
+  model
+}
+
 // Returns the batch's number, or none if it's refused.
 pub fn Model.commit(edit self, lines: [Line]) -> Int? {
   var next = copy self
@@ -135,7 +142,24 @@ pub fn Model.neighbors(self, name: Name) -> Text {
 }
 
 pub fn Model.paths(self, from: Name, to: Name, limit: Int) -> Text {
-  model_paths(@links, from, to, limit).map(path => "{path.join(" -> ")}\n").join("")
+  lines_of(model_paths(@links, from, to, limit))
+}
+
+pub fn lines_of(paths: [List<Text>]) -> Text { paths.map(path => "{path.join(" -> ")}\n").join("") }
+
+fn shortest_first(paths: [List<Text>]) -> List<List<Text>> {
+  paths.sorted().sorted_by(path => path.size)
+}
+
+pub fn Model.reasons(self, card: Name, limit: Int?) -> List<List<Text>> {
+  var paths = List<List<Text>>()
+  for name in @names() {
+    if @since_check.get(card) is some(changed) and not changed.has(name) { continue }
+    all_paths = model_paths(@links, card, name, limit else Name.all.size)
+    paths.extend(shortest_first(all_paths).first_items(1))
+  }
+
+  shortest_first(paths)
 }
 
 pub fn Model.affected(self, name: Name) -> Text {
