@@ -1,5 +1,31 @@
 // Finds the cards that are due for another look.
 import ./graph { Graph, Time }
+import ./nearest { Nearest, Route }
+import ./reach { Length }
+
+// A due card, and the way to its first reason.
+pub data Entry { card: Text, route: Route }
+
+// The search has the paths of the entries' routes.
+pub data DueList { entries: List<Entry>, search: Nearest }
+
+// Lists the cards that have a reason within the limit, nearest first and then by their names.
+pub fn due_list(graph: Graph, limit: Length?) -> DueList {
+  var search = Nearest(graph), entries = List<Entry>(), changes = oldest_first(graph)
+
+  // An earlier check has missed all that a later one has, so going back in time only adds targets.
+  for (checked_at, card) in reverse due_cards(graph).sorted() {
+    while changes.last() is some(name) and graph.components[name].changed_at > checked_at {
+      search.add_target(name)
+      _ = changes.pop()
+    }
+
+    if search.route_from(card, limit) is some(route) { entries.push(Entry { card, route }) }
+  }
+
+  entries.sort_by(entry => (entry.route.length, entry.card[..]))
+  DueList { entries, search }
+}
 
 // Returns each card that's due, after the Time of its last check.
 fn due_cards(graph: Graph) -> List<(Time, Text)> {

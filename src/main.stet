@@ -3,6 +3,7 @@ import cli
 import io
 import system
 import ./batch
+import ./due
 import ./graph { Graph, Refusal, Rejected }
 import ./log
 import ./paths
@@ -49,7 +50,7 @@ type Command =
   | neighbors(name: Text)  // show a component, what it points to and what points to it
   | affected(name: Text, Reach)  // list the cards that lead to a component, nearest first
   | paths(from: Text, to: Text, Limit)  // list every path between two components
-  | due(card: Text, Reach)  // list what has changed since a card was checked
+  | due(card: Text?, Reach)  // list the cards that need another look, or all of one card's reasons
   | export  // print a batch that builds the whole prototype
   | compact  // free the room that old batches take
 
@@ -83,7 +84,8 @@ fn run(folder: Path, command: Command) {
     :neighbors(name) => print(report.neighbors(store.open(folder).graph, name))
     :affected(name, Reach { max }) => print(report.affected(store.open(folder).graph, name, max))
     :paths(from, to, Limit { max }) => print_paths(store.open(folder).graph, from, to, max)
-    :due(card, Reach { max }) => print_reasons(store.open(folder).graph, card, max)
+    :due(none, Reach { max }) => print_due_cards(store.open(folder).graph, max)
+    :due(some(card), Reach { max }) => print_reasons(store.open(folder).graph, card, max)
     :export => print(batch.text_of(store.open(folder).graph.as_changes()))
     :compact => store.compact(folder)
   }
@@ -95,6 +97,13 @@ fn print(text: Str) { io.with_stdout(add => add(text)) }
 fn print_paths(graph: Graph, from: Str, to: Str, limit: Length) {
   var search = paths.Search(graph, from, to, limit)
   io.with_stdout(add => while search.next() is some(path) { add(report.path(path)) })
+}
+
+fn print_due_cards(graph: Graph, limit: Length?) {
+  list = due.due_list(graph, limit)
+  io.with_stdout(
+    add => for entry in list.entries { add(report.path(list.search.path(entry.route))) }
+  )
 }
 
 fn print_reasons(graph: Graph, card: Str, limit: Length?) {

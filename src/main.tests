@@ -1,4 +1,5 @@
 // These tests run the real main on a simulated machine.
+import codec
 import tasks
 import server/scenarios {
   CommandResult, check_all_or_nothing, check_concurrent, main_host, power_loss, read_file_bytes,
@@ -87,6 +88,80 @@ test "due lists a card's reasons, until it's checked" with scenarios {
   })
 }
 
+const partly_checked = """
+  rule burn Lose 1 life each turn.
+  rule damage
+  rule shield Prevent the next damage.
+  card fireball Deal 3 damage, and burn.
+  card salve End one burn.
+  card scout Look at the top card.
+  card twin Copy a fireball.
+  card ward Gain a shield, and end one burn.
+  link fireball damage
+  link fireball burn
+  link salve burn
+  link twin fireball
+  link ward shield
+  link ward burn
+  link burn damage
+  link damage burn
+  link shield damage
+  checked-all
+  rule damage Damage is dealt at the end of the turn.
+  card scout Look at the top card.
+  link salve burn
+  card ember Burn.
+  link ember burn
+  end
+  """
+
+test "due keeps the list of cards to look at, as they're checked and rules change" with scenarios {
+  scenarios.run(main, autostart: false, () => {
+    expect run_command("game init") == CommandResult {}
+    expect commit_text(partly_checked) == printed("committed batch 1\n")
+    expect run_command("game due") == printed(
+      "ember\nfireball -> damage\nsalve -> burn -> damage\n"
+        + "twin -> fireball -> damage\nward -> burn -> damage\n"
+    )
+    expect run_command("game due --max 1") == printed("ember\nfireball -> damage\n")
+    expect run_command("game due ember --max 1") == printed("ember\nember -> burn\n")
+
+    expect commit_text("checked fireball\nchecked burn\nend\n")
+      == complaint(1, "line 2: burn is a rule, and only cards are checked")
+    expect commit_text(
+      "checked ember\nchecked ward\nunlink burn damage\nchecked salve\nchanged shield\nend\n"
+    ) == printed("committed batch 2\n")
+    expect run_command("game due")
+      == printed("ember -> burn\nfireball -> burn\nward -> burn\ntwin -> fireball -> burn\n")
+    expect run_command("game due ward") == printed("ward -> burn\nward -> shield\n")
+
+    expect commit_text("checked-all\nend").exit_code == 0
+    expect run_command("game due") == printed("")
+  })
+}
+
+test "a store from before there were checks opens, with every card due" with scenarios {
+  scenarios.run(main, autostart: false, () => {
+    write_file(
+      "game/head",
+      from_hex("c93158518947105285360487ab70ce0fddfcfa001f9b87e9bed2f053c70001183c"),
+    )
+    write_file(
+      "game/log.0",
+      from_hex(
+        "8163ec67c39cf04161c078d14348692ec39cf04162c0fdbc40c39cf04163c0fdbc40c2b20b416141"
+          + "62c2b20b41614163c2b46441614163c188234163"
+      ),
+    )
+    expect run_command("game export") == printed("card a Hi.\nrule b\nlink a b\nend\n")
+    expect run_command("game due") == printed("a\n")
+    expect commit_text("checked a\nchanged b\nend") == printed("committed batch 2\n")
+    expect run_command("game due") == printed("a -> b\n")
+  })
+}
+
+fn from_hex(digits: Str) -> List<u8> { codec.from_hex(digits) else panic("these are hex digits") }
+
 test "an export builds the same prototype in another store" with scenarios {
   with_game(() => {
     exported = """
@@ -162,6 +237,7 @@ test "after any commands, every query agrees with a plain model" (actions: Actio
       }
 
       expect run_command("game export") == printed(model.export())
+      expect run_command("game due") == printed(lines_of(model.first_reasons(none)))
     }
 
     expect run_command("game status") == printed(model.status())
@@ -258,6 +334,7 @@ const every_command: List<Text> = [
   "neighbors burn",
   "affected burn",
   "paths salve damage --max 2",
+  "due",
   "due salve",
   "export",
 ]
@@ -280,8 +357,9 @@ test "every command reports a damaged store, and leaves its files alone" with sc
 
 test "a query whose reader goes away ends quietly" with scenarios {
   with_game(() => {
-    process =
-      start_command(each("game export", "game paths salve damage --max 2", "game due salve"))
+    process = start_command(
+      each("game export", "game paths salve damage --max 2", "game due salve", "game due")
+    )
     process.close_output()
     expect process.wait_for_exit(1m) == 141
   })
@@ -316,6 +394,9 @@ const rework = """
   link ice freeze
   link fireball freeze
   unlink fireball burn
+  checked-all
+  changed damage
+  checked fireball
   delete salve
   end
   """
@@ -330,12 +411,13 @@ fn with_batches(scene: fn()) {
   })
 }
 
-// Between them, these show both halves of the references that the batches change.
+// Between them, these show both halves of the references that the batches change, and their checks.
 const reads: List<Text> = [
   "game export",
   "game status",
   "game neighbors burn",
   "game neighbors freeze",
+  "game due",
 ]
 
 // If the disk fails after a compaction has taken effect, this stays until the next change.
@@ -361,9 +443,10 @@ test "whatever fails while a torn batch is cut off, it never comes back" with sc
 }
 
 test "whatever fails, compaction changes nothing" with scenarios {
-  with_batches(() => check_all_or_nothing("game compact", reads: reads, ignored_files: [
-    replaced_log,
-  ]))
+  with_batches(() => {
+    expect commit_text("checked-all\nchanged damage\nchecked fireball\nend").exit_code == 0
+    check_all_or_nothing("game compact", reads: reads, ignored_files: [replaced_log])
+  })
 }
 
 test "whatever fails, a new store is empty or isn't there" with scenarios {

@@ -174,3 +174,7 @@ pub fn Model.affected(self, name: Name) -> Text {
 
   text
 }
+
+pub fn Model.first_reasons(self, limit: Int?) -> List<List<Text>> {
+  shortest_first(@cards().filter_map(card => @reasons(card, limit).first().map(path => copy path)))
+}
