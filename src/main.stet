@@ -3,6 +3,7 @@ import cli
 import io
 import system
 import ./batch
+import ./checks
 import ./due
 import ./graph { Graph, Refusal, Rejected }
 import ./log
@@ -51,7 +52,7 @@ type Command =
   | affected(name: Text, Reach)  // list the cards that lead to a component, nearest first
   | paths(from: Text, to: Text, Limit)  // list every path between two components
   | due(card: Text?, Reach)  // list the cards that need another look, or all of one card's reasons
-  | export  // print a batch that builds the whole prototype
+  | export(Export)  // print a batch that builds the whole prototype
   | compact  // free the room that old batches take
 
 data Limit {
@@ -62,9 +63,14 @@ data Reach {
   max: Length?,  // follow at most N references
 }
 
+data Export {
+  checks: Bool,  // also print lines that keep which cards are due, and why
+}
+
 Options is cli.Cli { store as "STORE", command as "COMMAND" }
 Limit is cli.Cli { max as "--max N" }
 Reach is cli.Cli { max as "--max N" }
+Export is cli.Cli
 
 table Exit | code: u8 {
   refused  | 1  // The batch or the query is wrong.
@@ -86,7 +92,7 @@ fn run(folder: Path, command: Command) {
     :paths(from, to, Limit { max }) => print_paths(store.open(folder).graph, from, to, max)
     :due(none, Reach { max }) => print_due_cards(store.open(folder).graph, max)
     :due(some(card), Reach { max }) => print_reasons(store.open(folder).graph, card, max)
-    :export => print(batch.text_of(store.open(folder).graph.as_changes()))
+    :export(export) => print_export(store.open(folder).graph, export)
     :compact => store.compact(folder)
   }
 }
@@ -108,6 +114,10 @@ fn print_due_cards(graph: Graph, limit: Length?) {
 
 fn print_reasons(graph: Graph, card: Str, limit: Length?) {
   io.with_stdout(add => reasons.each_path(graph, card, limit, path => add(report.path(path))))
+}
+
+fn print_export(graph: Graph, export: Export) {
+  print(batch.text_of(if export.checks { checks.with_checks(graph) } else { graph.as_changes() }))
 }
 
 fn commit(folder: Path, file: Path?) {

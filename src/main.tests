@@ -184,6 +184,21 @@ test "an export builds the same prototype in another store" with scenarios {
   })
 }
 
+test "an export ticks nothing off, and has the checks only if it's asked to" with scenarios {
+  with_game(() => {
+    plain = run_command("game export").stdout
+    expect run_command("game export --checks") == printed(plain)
+    expect commit_text("checked-all\nchanged damage\nchecked salve\nend").exit_code == 0
+    expect run_command("game export") == printed(plain)
+    expect run_command("game export --checks") == printed(
+      plain.trim_suffix("end\n") + "checked fireball\nchanged damage\nchecked salve\nend\n"
+    )
+
+    expect commit_text(plain).exit_code == 0
+    expect run_command("game due") == printed("fireball -> damage\n")
+  })
+}
+
 test "a batch can come from standard input" with scenarios {
   with_game(() => {
     expect commit_text("delete salve\nend") == printed("committed batch 2\n")
@@ -241,8 +256,14 @@ test "after any commands, every query agrees with a plain model" (actions: Actio
     }
 
     expect run_command("game status") == printed(model.status())
+    exported = run_command("game export --checks").stdout
+    expect run_command("twin init") == CommandResult {}
+    expect run_command("twin commit", input: exported).exit_code == 0
+    expect run_command("twin due") == printed(lines_of(model.first_reasons(none)))
     for card in model.cards() {
-      expect run_command("game due {card.name}") == printed(lines_of(model.reasons(card, none)))
+      expected = printed(lines_of(model.reasons(card, none)))
+      expect run_command("game due {card.name}") == expected
+      expect run_command("twin due {card.name}") == expected
     }
 
     names = model.names()
@@ -337,6 +358,7 @@ const every_command: List<Text> = [
   "due",
   "due salve",
   "export",
+  "export --checks",
 ]
 
 fn files_of_game() -> List<List<u8>?> {
