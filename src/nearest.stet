@@ -2,7 +2,7 @@
 //
 // It's one breadth-first search, backward from all of the targets. A new target only brings
 // components nearer, so the search keeps what it knows and revisits just those. It goes no further
-// out than each question needs.
+// out than each question needs, and leaves out the components that no question has led to.
 import ./graph { Graph }
 import ./reach { Length }
 
@@ -20,13 +20,15 @@ data Step { id: Id, next: Size }
 pub type Route { pub readonly length: Length, first_step: Size }
 
 pub type Nearest {
+  graph: read Graph,
   names: List<Text>,
   ids: Map<Text, Id>,
-  sources: List<List<Id>>,
+  is_included: List<Bool>,
+  sources: List<List<Id>>,  // those that are included
   ways: List<Way>,
 
   // By distance, the components whose sources haven't been told of it. None is nearer than `level`.
-  waiting: List<List<Id>> = [[]],
+  waiting: List<List<Id>> = [],
   waiting_count: Size = 0,
   level: Size = 0,
 
@@ -39,16 +41,19 @@ pub fn Nearest.new(graph: Graph) -> Nearest {
   names = graph.components.keys().sorted()
   var ids = Map<Text, Id>()
   for id, name in names { ids[name] = Id(id) }
-  sources = names.map(name => graph.components[name].incoming.map(source => ids[source]))
-  Nearest { ways: List.filled(names.size, no_way), names, ids, sources }
+  Nearest {
+    graph,
+    is_included: List.filled(names.size, false),
+    sources: List.filled(names.size, List<Id>()),
+    ways: List.filled(names.size, no_way),
+    names,
+    ids,
+  }
 }
 
 pub fn Nearest.add_target(edit self, name: Str) {
   id = @ids[name]
-  @ways[id] = Way { distance: 0, next: id }
-  @waiting[0].push(id)
-  @waiting_count += 1
-  @level = 0
+  @offer(id, Way { distance: 0, next: id })
   @steps_in_use = Map()
 }
 
@@ -57,6 +62,7 @@ pub fn Nearest.route_from(edit self, name: Str, limit: Length?) -> Route? {
   claim if limit is none { result is not none }
 
   id = @ids[name]
+  if @ways[id].distance > 0 { @include_all_from(id) }
   while @level < @ways[id].distance {
     if limit is some(most) and @level >= most { return none }
     @search_one_level()
@@ -67,26 +73,41 @@ pub fn Nearest.route_from(edit self, name: Str, limit: Length?) -> Route? {
   Route { length, first_step: @record_steps(id) }
 }
 
+// Takes the way if it's shorter than the component's own, or as short and by an earlier name.
+fn Nearest.offer(edit self, id: Id, way: Way) {
+  edit known = @ways[id]
+  if way.distance == known.distance { known.next = min(known.next, way.next) }
+  if way.distance >= known.distance { return }
+
+  known = way
+  if @waiting.size == way.distance { @waiting.push([]) }
+  @waiting[way.distance].push(id)
+  @waiting_count += 1
+  @level = min(@level, way.distance)
+}
+
+fn Nearest.include_all_from(edit self, start: Id) {
+  var stack: List<Id> = [start]
+  while stack.pop() is some(id) {
+    if replace(edit @is_included[id], true) { continue }
+    for name in @graph.components[@names[id]].outgoing {
+      next = @ids[name]
+      @sources[next].push(id)
+      if @ways[next] != no_way { @offer(id, Way { distance: @ways[next].distance + 1, next }) }
+      stack.push(next)
+    }
+  }
+}
+
 fn Nearest.search_one_level(edit self) {
   if @waiting_count > 2 * @names.size { @drop_those_that_came_nearer() }
-  if @waiting.size == @level + 1 { @waiting.push([]) }
   frontier = replace(edit @waiting[@level], [])
   @waiting_count -= frontier.size
 
-  distance = u32(@level + 1)
-  edit next_frontier = @waiting[distance]
   for id in frontier {
     if @ways[id].distance != @level { continue }
-    for source in @sources[id] {
-      edit way = @ways[source]
-      if distance < way.distance {
-        way = Way { distance, next: id }
-        next_frontier.push(source)
-        @waiting_count += 1
-      } else if distance == way.distance and id < way.next {
-        way.next = id
-      }
-    }
+    way = Way { distance: u32(@level + 1), next: id }
+    for at in 0..@sources[id].size { @offer(@sources[id][at], way) }
   }
 
   @level += 1

@@ -7,7 +7,8 @@ test "each route is the first of the shortest paths to the targets so far" (
   references: List<(Name, Name)>,
   actions: List<Action>,
 ) {
-  var nearest = Nearest(small_graph(references)), targets = List<Name>()
+  graph = small_graph(references)
+  var nearest = Nearest(graph), targets = List<Name>()
   var answers = List<(Route?, List<Text>?)>()
   for action in actions {
     match action {
@@ -42,7 +43,10 @@ test "cards that keep coming nearer don't pile up, and none is forgotten" {
   var graph = cards_before_a_chain(50)
   graph.apply_all([:put("far", :card, ""), :link("far", "c49")])
   var nearest = Nearest(graph)
-  for n in reverse 0..50 {
+  nearest.add_target("r49")
+  for n in 0..50 { _ = nearest.route_from("c{n}", none) }
+  _ = nearest.route_from("far", none)
+  for n in reverse 0..49 {
     nearest.add_target("r{n}")
     expect nearest.route_from("c0", none)?.length == n + 1
     expect nearest.waiting.sum(ids => ids.size) <= 3 * graph.components.size
@@ -52,7 +56,8 @@ test "cards that keep coming nearer don't pile up, and none is forgotten" {
 }
 
 test "routes along one chain share their steps" {
-  var nearest = Nearest(cards_before_a_chain(50))
+  graph = cards_before_a_chain(50)
+  var nearest = Nearest(graph)
   nearest.add_target("r49")
   for n in 0..50 { expect nearest.route_from("c{n}", none)?.length == 50 }
   expect nearest.steps.size == 100
