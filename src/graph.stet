@@ -1,6 +1,6 @@
 // A prototype's components and the references between them, in memory. Both a new batch and
 // recovery change a graph only through `Graph.apply`, so they keep the same rules.
-import ./history { History, all_fit, builds, entry_in, refers_in }
+import ./history { History, all_fit, builds, builds_prototype, entry_in, refers_in }
 
 pub type Kind = card | rule
 
@@ -63,6 +63,13 @@ pub type Graph {
 }
   // Every reference is listed at both ends, and both of those components exist.
   claim is_paired(@components)
+  claim @all_checked_at <= @now and every name: Text {
+    if @components.has(name) { @components[name].is_as_of(@now) }
+  }
+
+spec fn Component.is_as_of(self, now: Int) -> Bool {
+  never_checked < @added_at <= @changed_at <= now and @checked_at <= now
+}
 
 spec fn is_paired(components: Map<Text, Component>) -> Bool {
   every from: Text, to: Text {
@@ -152,6 +159,25 @@ pub spec fn Graph.refers_after(self, change: Change, from: Str, to: Str) -> Bool
   }
 }
 
+spec fn Graph.is_altered_by(self, change: Change, name: Str) -> Bool {
+  match change {
+    :put(added, kind, text) => added == name and @entry(name) != (kind, text)
+    :link(from, to) => from == name and not @refers(from, to)
+    :unlink(from, _) => from == name
+    :changed(changed) => changed == name
+    :delete(_) | :checked(_) | :checked_all => false
+  }
+}
+
+pub spec fn Graph.has_seen_after(self, change: Change, card: Str, name: Str) -> Bool {
+  match change {
+    :checked(checked) if checked == card => @has(name)
+    :checked_all => @is_card(card) and @has(name)
+    :delete(deleted) if deleted == card or deleted == name => false
+    else => @has_seen(card, name) and not @is_altered_by(change, name)
+  }
+}
+
 // Fails with a Refusal if the change doesn't fit this graph.
 pub fn Graph.apply(edit self, change: Change) {
   claim fails == not (old self).accepts(change)
@@ -167,6 +193,12 @@ pub fn Graph.apply(edit self, change: Change) {
   claim if succeeds {
     every from: Text, to: Text {
       @refers(from, to) == (old self).refers_after(change, from, to)
+    }
+  }
+
+  claim if succeeds {
+    every card: Text, name: Text {
+      @has_seen(card, name) == (old self).has_seen_after(change, card, name)
     }
   }
 
@@ -252,6 +284,9 @@ fn Graph.delete(edit self, name: Str) {
       if @components.has(other) {
         @components[other].kind == (old @components)[other].kind
           and @components[other].text == (old @components)[other].text
+          and @components[other].added_at == (old @components)[other].added_at
+          and @components[other].changed_at == (old @components)[other].changed_at
+          and @components[other].checked_at == (old @components)[other].checked_at
       }
     }
 
@@ -304,14 +339,17 @@ fn Graph.mark_changed(edit self, name: Str) {
   @components[name].note_change(edit @now)
 }
 
-// Returns changes that build this graph from an empty one, in order of their names.
+// Returns changes that build this graph from an empty one, in order of their names. They check
+// no card.
 pub fn Graph.as_changes(self) -> List<Change> {
-  claim builds(result, self)
+  claim builds_prototype(result, self)
+  claim every change in result { change is :put(_, _, _) | :link(_, _) }
 
   names = @components.keys().sorted()
   var changes = List<Change>()
   for done, name in names {
     invariant all_fit(changes)
+    invariant every change in changes { change is :put(_, _, _) }
     invariant every other: Text {
       entry_in(changes, other) == if names[..done].has(other) { @entry(other) } else { none }
     }
@@ -324,6 +362,7 @@ pub fn Graph.as_changes(self) -> List<Change> {
   }
 
   for done, from in names {
+    invariant every change in changes { change is :put(_, _, _) | :link(_, _) }
     invariant all_fit(changes) and every name: Text { entry_in(changes, name) == @entry(name) }
     invariant every source: Text, target: Text {
       refers_in(changes, source, target) == (names[..done].has(source) and @refers(source, target))
@@ -331,6 +370,7 @@ pub fn Graph.as_changes(self) -> List<Change> {
 
     targets = @components[from].outgoing.keys().sorted()
     for linked, to in targets {
+      invariant every change in changes { change is :put(_, _, _) | :link(_, _) }
       invariant all_fit(changes) and every name: Text { entry_in(changes, name) == @entry(name) }
       invariant every source: Text, target: Text {
         refers_in(changes, source, target)

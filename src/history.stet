@@ -30,6 +30,30 @@ pub spec fn refers_in(changes: [Change], from: Str, to: Str) -> Bool {
   }
 }
 
+// The component is added, gets a different text, gains or loses a reference, or counts as changed.
+spec fn alters_after(earlier: [Change], change: Change, name: Str) -> Bool {
+  match change {
+    :put(added, kind, text) => added == name and entry_in(earlier, name) != (kind, text)
+    :link(from, to) => from == name and not refers_in(earlier, from, to)
+    :unlink(from, _) => from == name
+    :changed(changed) => changed == name
+    :delete(_) | :checked(_) | :checked_all => false
+  }
+}
+
+// The component was there at the card's last check. It hasn't changed since, and neither of them
+// has been deleted.
+pub spec fn has_seen_in(changes: [Change], card: Str, name: Str) -> Bool {
+  last = changes.last() else return false
+  earlier = changes[..changes.size - 1]
+  match last {
+    :checked(checked) if checked == card => entry_in(earlier, name) is not none
+    :checked_all if is_card_in(earlier, card) => entry_in(earlier, name) is not none
+    :delete(deleted) if deleted == card or deleted == name => false
+    else => has_seen_in(earlier, card, name) and not alters_after(earlier, last, name)
+  }
+}
+
 pub spec fn fits_after(earlier: [Change], change: Change) -> Bool {
   match change {
     :put(name, kind, _) => if entry_in(earlier, name) is some(entry) { entry.0 == kind }
@@ -50,10 +74,17 @@ pub spec fn all_fit(changes: [Change]) -> Bool {
 }
 
 // The changes all fit, and the graph has just the components and references that they leave.
-pub spec fn builds(changes: [Change], graph: Graph) -> Bool {
+pub spec fn builds_prototype(changes: [Change], graph: Graph) -> Bool {
   all_fit(changes)
     and (every name: Text { graph.entry(name) == entry_in(changes, name) })
     and every from: Text, to: Text { graph.refers(from, to) == refers_in(changes, from, to) }
+}
+
+// Each of its cards has also seen just what the changes say.
+pub spec fn builds(changes: [Change], graph: Graph) -> Bool {
+  builds_prototype(changes, graph) and every card: Text, name: Text {
+    graph.has_seen(card, name) == has_seen_in(changes, card, name)
+  }
 }
 
 pub proof fn start_fits(changes: [Change], size: Int) {
@@ -64,6 +95,16 @@ pub proof fn start_fits(changes: [Change], size: Int) {
   if size < changes.size { start_fits(changes[..changes.size - 1], size) }
 }
 
+pub proof fn nothing_is_seen_without_checks(changes: [Change], card: Str, name: Str) {
+  require every change in changes { change is :put(_, _, _) | :link(_, _) }
+  claim not has_seen_in(changes, card, name)
+  decreases changes.size
+
+  if changes.size > 0 {
+    nothing_is_seen_without_checks(changes[..changes.size - 1], card, name)
+  }
+}
+
 // So `Graph.apply` does to a graph what one more change does to its history.
 pub proof fn one_more(earlier: [Change], change: Change, before: Graph, after: Graph) {
   require builds(earlier, before)
@@ -72,15 +113,21 @@ pub proof fn one_more(earlier: [Change], change: Change, before: Graph, after: G
       and (every name: Text { after.entry(name) == before.entry_after(change, name) })
       and (every from: Text, to: Text {
         after.refers(from, to) == before.refers_after(change, from, to)
+      })
+      and (every card: Text, name: Text {
+        after.has_seen(card, name) == before.has_seen_after(change, card, name)
       }) {
     builds(earlier + [change], after)
   }
 }
 
-// Both rows of changes fit, and they leave the same components and references.
+// Both rows of changes fit, and they leave the same components, references and checks.
 pub spec fn are_alike(first: [Change], second: [Change]) -> Bool {
   all_fit(first)
     and all_fit(second)
     and (every name: Text { entry_in(first, name) == entry_in(second, name) })
-    and every from: Text, to: Text { refers_in(first, from, to) == refers_in(second, from, to) }
+    and (every from: Text, to: Text { refers_in(first, from, to) == refers_in(second, from, to) })
+    and every card: Text, name: Text {
+      has_seen_in(first, card, name) == has_seen_in(second, card, name)
+    }
 }
