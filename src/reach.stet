@@ -21,6 +21,36 @@ pub spec fn leads_to(graph: Graph, from: Str, target: Str, most: Int) -> Bool {
   }
 }
 
+// For a claim about a number of references, however large.
+pub spec data Steps { count: Int }
+
+// Following some number of references, or none, gets from one component to the other.
+pub spec fn reaches(graph: Graph, from: Str, target: Str) -> Bool {
+  any steps: Steps { leads_to(graph, from, target, steps.count) }
+}
+
+pub proof fn reaches_itself(graph: Graph, name: Str) {
+  claim reaches(graph, name, name)
+
+  steps = Steps { count: 0 }
+  prove leads_to(graph, name, name, steps.count)
+}
+
+pub proof fn reaches_through(graph: Graph, from: Str, next: Text, target: Str) {
+  claim if graph.refers(from, next) and reaches(graph, next, target) {
+    reaches(graph, from, target)
+  }
+
+  prove every steps: Steps {
+    if graph.refers(from, next) and leads_to(graph, next, target, steps.count) {
+      reaches(graph, from, target)
+    }
+  } by {
+    more = Steps { count: steps.count + 1 }
+    prove leads_to(graph, from, target, more.count)
+  }
+}
+
 // This many references get there, and no fewer do.
 pub spec fn is_distance(graph: Graph, from: Str, target: Str, distance: Int) -> Bool {
   leads_to(graph, from, target, distance)

@@ -1,0 +1,103 @@
+// Proves that nothing takes a card off the list behind the designer's back. None of this is built
+// into the program.
+import ./due { is_due, is_reason }
+import ./graph { Change, Graph }
+import ./history { builds }
+import ./reach { Steps, leads_to, reaches }
+
+// Once a card is due, it stays due until it's checked or deleted.
+pub proof fn until_checked(
+  earlier: [Change],
+  change: Change,
+  before: Graph,
+  after: Graph,
+  card: Text,
+) {
+  require builds(earlier, before), builds(earlier + [change], after), is_due(before, card)
+  require change != :checked(card), change != :checked_all, change != :delete(card)
+  claim is_due(after, card)
+
+  prove (earlier + [change])[..earlier.size] == earlier
+  prove after.is_card(card)
+  prove every name: Text {
+    if after.has_seen(card, name) { before.has_seen(card, name) }
+  }
+
+  prove every from: Text, to: Text {
+    if before.refers(from, to) { after.refers(from, to) or not after.has_seen(card, from) }
+  }
+
+  prove every name: Text, steps: Steps {
+    if leads_to(before, card, name, steps.count) and not before.has_seen(card, name) {
+      leads_to_unseen(after, card, card)
+    }
+  } by {
+    still_leads(before, after, card, card, name, steps.count)
+  }
+}
+
+spec fn leads_to_unseen(graph: Graph, card: Str, from: Str) -> Bool {
+  any name: Text {
+    graph.has(name) and reaches(graph, from, name) and not graph.has_seen(card, name)
+  }
+}
+
+// If a path to a reason is cut, the component that lost its reference is a reason instead.
+proof fn still_leads(before: Graph, after: Graph, card: Text, from: Text, name: Text, most: Int) {
+  require after.has(from), not after.has_seen(card, name)
+  require every source: Text, target: Text {
+    if before.refers(source, target) {
+      after.refers(source, target) or not after.has_seen(card, source)
+    }
+  }
+
+  claim if leads_to(before, from, name, most) { leads_to_unseen(after, card, from) }
+  decreases most
+
+  reach.reaches_itself(after, from)
+  if most > 0 {
+    prove every next: Text {
+      if after.refers(from, next) and leads_to(before, next, name, most - 1) {
+        leads_to_unseen(after, card, from)
+      }
+    } by {
+      still_leads(before, after, card, next, name, most - 1)
+      prove every reason: Text {
+        if reaches(after, next, reason) { reaches(after, from, reason) }
+      } by {
+        reach.reaches_through(after, from, next, reason)
+      }
+    }
+  }
+}
+
+// Recovery, compaction and `export --checks` each claim to build what the store's history does. So
+// they leave each card the same reasons.
+pub proof fn when_rebuilt(changes: [Change], first: Graph, second: Graph, card: Text, name: Text) {
+  require builds(changes, first), builds(changes, second)
+  claim is_reason(first, card, name) == is_reason(second, card, name)
+
+  prove first.entry(card) == second.entry(card) and first.entry(name) == second.entry(name)
+  prove every steps: Steps {
+    leads_to(first, card, name, steps.count) == leads_to(second, card, name, steps.count)
+  } by {
+    same_leads(first, second, card, name, steps.count)
+  }
+}
+
+proof fn same_leads(first: Graph, second: Graph, from: Text, name: Text, most: Int) {
+  require every source: Text, target: Text {
+    first.refers(source, target) == second.refers(source, target)
+  }
+
+  claim leads_to(first, from, name, most) == leads_to(second, from, name, most)
+  decreases most
+
+  if most > 0 {
+    prove every next: Text {
+      leads_to(first, next, name, most - 1) == leads_to(second, next, name, most - 1)
+    } by {
+      same_leads(first, second, next, name, most - 1)
+    }
+  }
+}
