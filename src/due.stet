@@ -112,39 +112,52 @@ fn newest_changes(graph: Graph) -> Map<Text, Time> {
 
   // The newest change spreads first, and all the way, so no component's Time is raised twice.
   var waiting = oldest_first(graph)
-  while waiting.pop() is some(name) {
+  loop {
     invariant are_real(graph, newest)
     invariant every from: Text, to: Text {
       if graph.refers(from, to) { newest[from] >= newest[to] or waiting.has(to) }
     }
 
-    time = newest[name]
-    sources = graph.components[name].incoming.keys()
-    for done, source in sources {
-      invariant are_real(graph, newest) and newest[name] == time
-      invariant every from: Text, to: Text {
-        if graph.refers(from, to) {
-          newest[from] >= newest[to]
-            or waiting.has(to)
-            or (to == name and not sources[..done].has(from))
-        }
-      }
+    spec before = waiting
+    name = waiting.pop() else return newest
+    prove every other in before { other == name or waiting.has(other) }
+    spread(graph, name, edit newest, edit waiting)
+  }
+}
 
-      if newest[source] >= time { continue }
-      proof leads_there_too(graph, source, name, time)
-      spec before = waiting
-      newest[source] = time
-      waiting.push(source)
-
-      // Without these two steps, the proof takes far longer.
-      prove every other: Text { waiting.has(other) == (before.has(other) or other == source) }
-      prove every other: Text {
-        sources[..done + 1].has(other) == (sources[..done].has(other) or other == source)
-      }
-    }
+// Raises a component's sources to its own Time. Each one that's raised has to spread in its turn.
+fn spread(graph: Graph, name: Text, edit newest: Map<Text, Time>, edit waiting: List<Text>) {
+  require graph.has(name)
+  proved require are_real(graph, newest)
+  claim are_real(graph, newest) and only_raises(old newest, newest, waiting)
+  claim every other in old waiting { waiting.has(other) }
+  claim every source: Text {
+    if graph.refers(source, name) { newest[source] >= newest[name] }
   }
 
-  newest
+  time = newest[name]
+  sources = sources_of(graph, name)
+  for done, source in sources {
+    invariant are_real(graph, newest) and newest[name] == time
+    invariant every i in 0..done { newest[sources[i]] >= time }
+    invariant only_raises(old newest, newest, waiting)
+    invariant every other in old waiting { waiting.has(other) }
+
+    if newest[source] >= time { continue }
+    proof leads_there_too(graph, source, name, time)
+    newest[source] = time
+    waiting.push(source)
+  }
+}
+
+fn sources_of(graph: Graph, name: Str) -> List<Text> {
+  require graph.has(name)
+  claim every source in result { graph.has(source) and graph.refers(source, name) }
+  claim every source: Text {
+    if graph.refers(source, name) { result.has(source) }
+  }
+
+  graph.components[name].incoming.keys()
 }
 
 fn oldest_first(graph: Graph) -> List<Text> {
@@ -154,6 +167,7 @@ fn oldest_first(graph: Graph) -> List<Text> {
 }
 
 spec fn leads_to_change(graph: Graph, from: Str, time: Int) -> Bool {
+  opaque
   any name: Text {
     graph.has(name) and reaches(graph, from, name) and graph.components[name].changed_at == time
   }
@@ -177,6 +191,15 @@ spec fn are_real(graph: Graph, times: Map<Text, Time>) -> Bool {
       times.has(name)
         and times[name] >= graph.components[name].changed_at
         and leads_to_change(graph, name, times[name])
+    }
+  }
+}
+
+spec fn only_raises(before: Map<Text, Time>, after: Map<Text, Time>, raised: [Text]) -> Bool {
+  every name: Text {
+    if before.has(name) {
+      after.has(name)
+        and (after[name] == before[name] or (after[name] > before[name] and raised.has(name)))
     }
   }
 }
