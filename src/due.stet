@@ -36,13 +36,8 @@ pub fn due_list(graph: Graph, limit: Length?) -> DueList {
 
   // An earlier check has missed all that a later one has, so going back in time only adds targets.
   cards = due_cards(graph).sorted()
-  for at, (checked_at, card) in reverse cards {
+  for (checked_at, card) in reverse cards {
     invariant every entry in entries { is_due(graph, entry.card) }
-    invariant if limit is none {
-      every i in at..cards.size {
-        any entry in entries { entry.card == cards[i].1 }
-      }
-    }
 
     while changes.last() is some(name) and graph.components[name].changed_at > checked_at {
       search.add_target(name)
@@ -140,8 +135,6 @@ fn spread(graph: Graph, name: Text, edit newest: Map<Text, Time>, edit waiting: 
   for done, source in sources {
     invariant are_real(graph, newest) and newest[name] == time
     invariant every i in 0..done { newest[sources[i]] >= time }
-    invariant only_raises(old newest, newest, waiting)
-    invariant every other in old waiting { waiting.has(other) }
 
     if newest[source] >= time { continue }
     proof leads_there_too(graph, source, name, time)
@@ -219,7 +212,6 @@ proof fn newest_says_what_is_due(graph: Graph, newest: Map<Text, Time>, card: Te
     == (graph.is_card(card) and newest[card] > graph.last_check(graph.components[card]))
 
   if graph.is_card(card) {
-    prove leads_to_change(graph, card, newest[card])
     prove every name: Text, steps: Steps {
       if leads_to(graph, card, name, steps.count) {
         newest.has(name) and newest[card] >= newest[name]

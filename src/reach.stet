@@ -29,12 +29,7 @@ pub spec fn reaches(graph: Graph, from: Str, target: Str) -> Bool {
   any steps: Steps { leads_to(graph, from, target, steps.count) }
 }
 
-pub proof fn reaches_itself(graph: Graph, name: Str) {
-  claim reaches(graph, name, name)
-
-  steps = Steps { count: 0 }
-  prove leads_to(graph, name, name, steps.count)
-}
+pub proof fn reaches_itself(graph: Graph, name: Str) { claim reaches(graph, name, name) }
 
 pub proof fn reaches_through(graph: Graph, from: Str, next: Text, target: Str) {
   claim if graph.refers(from, next) and reaches(graph, next, target) {

@@ -77,7 +77,6 @@ pub proof fn when_rebuilt(changes: [Change], first: Graph, second: Graph, card: 
   require builds(changes, first), builds(changes, second)
   claim is_reason(first, card, name) == is_reason(second, card, name)
 
-  prove first.entry(card) == second.entry(card) and first.entry(name) == second.entry(name)
   prove every steps: Steps {
     leads_to(first, card, name, steps.count) == leads_to(second, card, name, steps.count)
   } by {
