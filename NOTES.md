@@ -1,7 +1,14 @@
 # Notes
 
 ## Open questions about the spec
-None.
+- **Should a merge be refused if it would take a card off the due list?** Say `salve` is due only
+  because `Burn` changed, and was checked since `burn` did. The ticket allows `rename Burn burn` and
+  calls it no change, so by rule 8 `salve` would stop being due, against rule 9. Just those merges
+  are refused. To let them through, something would have to count as changed: either `burn`, which
+  makes its other cards due too, or what pointed to `Burn`. A `changed` line before the merge does
+  either one.
+- **Should a merge be able to make a card due?** It can now, by rule 8: a card that led to OLD leads
+  to NEW, which may have been added or changed since that card's check.
 
 ## Rules that must always hold
 1. A batch is there whole or not at all, whenever the process is killed, even during recovery.
@@ -16,6 +23,9 @@ None.
 9. Once a card is due, it stays due until I check it or delete it.
 10. Checks are kept or lost with the rest of their batch, and neither compaction nor recovery alters
     what's due, or why.
+11. After a rename to a free name, every query answers as it did before, with the new name in place
+    of the old, and with its order and ties going by the new name.
+12. A rename leaves nothing pointing to the old name, and whatever pointed to it points to the new.
 
 Three things are unsupported, and after any of them rules 1, 2, 7 and 10 don't hold. README.md says
 how to copy and restore a store safely.
@@ -35,7 +45,12 @@ how to copy and restore a store safely.
   from a component to itself has length 0.
 - A component changes when it's added, gets a different text, gains or loses one of its own
   references, or is named by `changed`. Changing it back is another change. Giving it what it
-  already has is no change, and nor is being pointed to or checked.
+  already has is no change, and nor is being pointed to, checked or renamed, or pointing to
+  something that's renamed.
+- A rename to a name that's taken is a *merge*. What the two rules point to is compared as it stands
+  before that line, so two that each point to themselves, or each to the other, don't merge.
+- After a merge, NEW has last changed when it had before, and OLD's changes go with OLD. A merge is
+  refused if a due card would then not be due, as of that line, even if a later line checks it.
 - `checked` and `checked-all` count as of their own line, so a later line of the same batch can make
   a card due again. `checked` of a rule or a missing name refuses the batch, and so does `changed`
   of a missing name. Deleting a card forgets its check.
