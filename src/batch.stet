@@ -11,7 +11,7 @@ pub data Unfinished {}
 
 pub table Problem | message: Str {
   not_utf8        | "this isn't UTF-8"
-  unknown_change  | "expected card, rule, link, unlink, delete, checked, checked-all, changed or end"
+  unknown_change  | "expected card, rule, link, unlink, delete, rename, checked, checked-all, changed or end"
   needs_name      | "expected a name, and then any text"
   needs_no_name   | "expected nothing after `checked-all`"
   needs_one_name  | "expected exactly one name"
@@ -56,7 +56,8 @@ fn parse_change(line: Str) -> Change {
   match (verb, rest.words().list()) {
     ("link", [from, to]) => :link(parse_name(from), parse_name(to))
     ("unlink", [from, to]) => :unlink(parse_name(from), parse_name(to))
-    ("link" | "unlink", _) => fail Problem.needs_two_names
+    ("rename", [name, new_name]) => :rename(parse_name(name), parse_name(new_name))
+    ("link" | "unlink" | "rename", _) => fail Problem.needs_two_names
     ("delete", [name]) => :delete(parse_name(name))
     ("checked", [card]) => :checked(parse_name(card))
     ("changed", [name]) => :changed(parse_name(name))
@@ -108,5 +109,6 @@ pub fn line_of(change: Change) -> Text {
     :checked(card) => "checked {card}"
     :checked_all => "checked-all"
     :changed(name) => "changed {name}"
+    :rename(name, new_name) => "rename {name} {new_name}"
   }
 }

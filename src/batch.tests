@@ -9,6 +9,7 @@ const every_kind_of_line = """
   checked fireball
   checked-all
   changed fireball
+  rename fireball blaze
   end
   """
 
@@ -23,8 +24,9 @@ test "reads each kind of change, and remembers its line" {
       :checked("fireball"),
       :checked_all,
       :changed("fireball"),
+      :rename("fireball", "blaze"),
     ],
-    line_numbers: [3, 4, 5, 6, 7, 8, 9, 10],
+    line_numbers: [3, 4, 5, 6, 7, 8, 9, 10, 11],
   }
 }
 
@@ -56,6 +58,10 @@ expect problem_in("changed a b") == :needs_one_name
 expect problem_in("checked-all a") == :needs_no_name
 expect problem_in("link a") == :needs_two_names
 expect problem_in("unlink a b c") == :needs_two_names
+expect problem_in("rename a") == :needs_two_names
+expect problem_in("rename a b c") == :needs_two_names
+expect problem_in("rename a b\u{a0}c") == :bad_name
+expect problem_in("rename a\u{1b} b") == :bad_name
 expect problem_in("card a\u{1b}[2J") == :bad_name
 expect problem_in("card a\u{a0}b") == :bad_name
 expect problem_in("card a b\rc") == :bad_text
@@ -63,7 +69,8 @@ expect problem_in("end now") == :after_end
 expect parse("end\n\ncard a") fails BadLine { line_number: 3, problem: :after_end }
 
 test "whatever is accepted is written back as the same changes" (operands: Text) {
-  verb = each("card", "rule", "link", "unlink", "delete", "checked", "checked-all", "changed")
+  verb =
+    each("card", "rule", "link", "unlink", "delete", "checked", "checked-all", "changed", "rename")
   batch = parse("{verb} {operands}\nend") catch _ { return }
   expect parse(text_of(batch.changes)).changes == batch.changes
 }

@@ -28,6 +28,12 @@ pub type Change =
   | checked(card: Text)
   | checked_all
   | changed(name: Text)  // Counts as a change, though the component stays as it is.
+  | rename(name: Text, new_name: Text)
+
+// What a component was called before this change, unless that merged it with another.
+pub spec fn Change.name_before(self, name: Str) -> Text {
+  if self is :rename(renamed, new_name) and name == new_name { renamed } else { name }
+}
 
 pub type Refusal =
   | unknown(name: Text)
@@ -35,6 +41,8 @@ pub type Refusal =
   | not_linked(from: Text, to: Text)
   | still_referenced(name: Text, sources: List<Text>)
   | not_a_card(name: Text)
+  | same_name(name: Text)
+  | name_taken(name: Text)
 
 // The change at this index is the first that doesn't fit.
 pub data Rejected { index: Size, refusal: Refusal }
@@ -46,6 +54,8 @@ pub fn Refusal.message(self) -> Text {
     :not_linked(from, to) => "{from} doesn't point to {to}"
     :still_referenced(name, sources) => "{name} is still referred to by {first_few(sources)}"
     :not_a_card(name) => "{name} is a rule, and only cards are checked"
+    :same_name(name) => "{name} can't be renamed to itself"
+    :name_taken(name) => "{name} is taken"
   }
 }
 
@@ -131,6 +141,7 @@ pub spec fn Graph.accepts(self, change: Change) -> Bool {
     :checked(card) => @is_card(card)
     :checked_all => true
     :changed(name) => @has(name)
+    :rename(name, new_name) => @has(name) and not @has(new_name)
   }
 }
 
@@ -138,6 +149,7 @@ spec fn Graph.has_after(self, change: Change, name: Str) -> Bool {
   match change {
     :put(added, _, _) => name == added or @has(name)
     :delete(deleted) => name != deleted and @has(name)
+    :rename(renamed, new_name) => name != renamed and (name == new_name or @has(name))
     :link(_, _) | :unlink(_, _) | :checked(_) | :checked_all | :changed(_) => @has(name)
   }
 }
@@ -146,6 +158,8 @@ pub spec fn Graph.entry_after(self, change: Change, name: Str) -> (Kind, Text)? 
   match change {
     :put(added, kind, text) if name == added => (kind, text)
     :delete(deleted) if name == deleted => none
+    :rename(renamed, _) if name == renamed => none
+    :rename(renamed, new_name) if name == new_name => @entry(renamed)
     else => @entry(name)
   }
 }
@@ -156,6 +170,11 @@ pub spec fn Graph.refers_after(self, change: Change, from: Str, to: Str) -> Bool
     :delete(deleted) => from != deleted and @refers(from, to)
     :link(source, target) => (from == source and to == target) or @refers(from, to)
     :unlink(source, target) => not (from == source and to == target) and @refers(from, to)
+    :rename(renamed, _) if from == renamed or to == renamed => false
+    :rename(renamed, new_name) => @refers(from, to)
+      or (from == new_name and @refers(renamed, to))
+      or (to == new_name and @refers(from, renamed))
+      or (from == new_name and to == new_name and @refers(renamed, renamed))
   }
 }
 
@@ -165,7 +184,7 @@ spec fn Graph.is_altered_by(self, change: Change, name: Str) -> Bool {
     :link(from, to) => from == name and not @refers(from, to)
     :unlink(from, _) => from == name
     :changed(changed) => changed == name
-    :delete(_) | :checked(_) | :checked_all => false
+    :delete(_) | :checked(_) | :checked_all | :rename(_, _) => false
   }
 }
 
@@ -174,6 +193,9 @@ pub spec fn Graph.has_seen_after(self, change: Change, card: Str, name: Str) -> 
     :checked(checked) if checked == card => @has(name)
     :checked_all => @is_card(card) and @has(name)
     :delete(deleted) if deleted == card or deleted == name => false
+    :rename(renamed, _) if renamed == card or renamed == name => false
+    :rename(_, new_name) if not @has(new_name) =>
+      @has_seen(change.name_before(card), change.name_before(name))
     else => @has_seen(card, name) and not @is_altered_by(change, name)
   }
 }
@@ -210,6 +232,7 @@ pub fn Graph.apply(edit self, change: Change) {
     :checked(card) => @check(card)
     :checked_all => @all_checked_at = @now
     :changed(name) => @mark_changed(name)
+    :rename(name, new_name) => @rename(name, new_name)
   }
 }
 
@@ -337,6 +360,27 @@ fn Graph.check(edit self, card: Str) {
 fn Graph.mark_changed(edit self, name: Str) {
   if not @has(name) { fail Refusal.unknown(name) }
   @components[name].note_change(edit @now)
+}
+
+// It's only spelling, so every Time stays as it is.
+fn Graph.rename(edit self, name: Str, new_name: Str) {
+  component = @component(name)
+  if name == new_name { fail Refusal.same_name(name) }
+  if @has(new_name) { fail Refusal.name_taken(new_name) }
+
+  // The component moves last, since it may be among its own targets and sources.
+  targets = component.outgoing.keys()
+  sources = component.incoming.keys()
+  for target in targets { respell(edit @components[target].incoming, name, new_name) }
+  for source in sources { respell(edit @components[source].outgoing, name, new_name) }
+
+  moved = @components.swap_remove(name) else panic("it was found above")
+  @components[new_name] = moved
+}
+
+fn respell(edit names: Set<Text>, name: Str, new_name: Str) {
+  names.swap_remove(name)
+  names.add(new_name)
 }
 
 // Returns changes that build this graph from an empty one, in order of their names. They check

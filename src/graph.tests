@@ -36,6 +36,9 @@ test "each refusal says what's wrong" {
   expect graph.apply(:checked("burn")) fails Refusal.not_a_card("burn")
   expect graph.apply(:checked("ice")) fails Refusal.unknown("ice")
   expect graph.apply(:changed("ice")) fails Refusal.unknown("ice")
+  expect graph.apply(:rename("ice", "frost")) fails Refusal.unknown("ice")
+  expect graph.apply(:rename("burn", "burn")) fails Refusal.same_name("burn")
+  expect graph.apply(:rename("burn", "fireball")) fails Refusal.name_taken("fireball")
 }
 
 expect Refusal.still_referenced("turn", ["a", "b", "c", "d", "e", "f", "g"]).message()
@@ -86,8 +89,40 @@ test "deleting a card forgets its check, however it was checked" {
     == ["burn", "fireball"]
 }
 
+test "a renamed component keeps its kind, its text and its references, even one to itself" {
+  var graph = fireball_and_burn()
+  graph.apply_all([:link("fireball", "fireball"), :link("burn", "fireball")])
+  graph.apply(:rename("fireball", "blaze"))
+  expected = graph_of([
+    :put("blaze", :card, "Burn 3."),
+    :put("burn", :rule, ""),
+    :link("blaze", "blaze"),
+    :link("blaze", "burn"),
+    :link("burn", "blaze"),
+  ])
+  expect prototype_of(graph) == prototype_of(expected)
+}
+
+test "a rename is no change, hides none, and keeps a card's check" {
+  expect unseen_after([:rename("burn", "scorch")]).is_empty()
+  expect unseen_after([:changed("burn"), :rename("burn", "scorch")]) == ["scorch"]
+  expect unseen_after([:rename("fireball", "blaze"), :rename("blaze", "fireball")]).is_empty()
+}
+
+test "a new card doesn't get the check of the one that had its name" {
+  check: Change = each(:checked("fireball"), :checked_all)
+  expect unseen_after([check, :rename("fireball", "blaze"), :put("fireball", :card, "Burn 3.")])
+    == ["blaze", "burn", "fireball"]
+}
+
 type Name = a | b | c
-type Step = put(Name, Kind, Text) | delete(Name) | link(Name, Name) | unlink(Name, Name)
+
+type Step =
+  | put(Name, Kind, Text)
+  | delete(Name)
+  | link(Name, Name)
+  | unlink(Name, Name)
+  | rename(Name, Name)
 
 test "a graph's changes build the same graph" (steps: List<Step>) {
   var graph = Graph.new()
@@ -97,6 +132,7 @@ test "a graph's changes build the same graph" (steps: List<Step>) {
       :delete(name) => :delete(name.name)
       :link(from, to) => :link(from.name, to.name)
       :unlink(from, to) => :unlink(from.name, to.name)
+      :rename(name, new_name) => :rename(name.name, new_name.name)
     }) catch Refusal(_) {
       continue
     }

@@ -6,11 +6,14 @@ import ./graph { Change, Graph, Kind }
 pub spec data History { changes: List<Change> }
 
 // A component has the kind and text that were last put there, unless it has been deleted since.
+// A rename moves them to the new name.
 pub spec fn entry_in(changes: [Change], name: Str) -> (Kind, Text)? {
   last = changes.last() else return none
   match last {
     :put(added, kind, text) if added == name => (kind, text)
     :delete(deleted) if deleted == name => none
+    :rename(renamed, _) if renamed == name => none
+    :rename(renamed, new_name) if new_name == name => entry_in(changes[..changes.size - 1], renamed)
     else => entry_in(changes[..changes.size - 1], name)
   }
 }
@@ -20,13 +23,20 @@ pub spec fn is_card_in(changes: [Change], name: Str) -> Bool {
 }
 
 // A reference is there if it was linked, and hasn't since been unlinked or lost its source.
+// Each of its ends follows a rename.
 pub spec fn refers_in(changes: [Change], from: Str, to: Str) -> Bool {
   last = changes.last() else return false
+  earlier = changes[..changes.size - 1]
   match last {
     :link(source, target) if source == from and target == to => true
     :unlink(source, target) if source == from and target == to => false
     :delete(deleted) if deleted == from => false
-    else => refers_in(changes[..changes.size - 1], from, to)
+    :rename(renamed, _) if renamed == from or renamed == to => false
+    :rename(renamed, new_name) => refers_in(earlier, from, to)
+      or (from == new_name and refers_in(earlier, renamed, to))
+      or (to == new_name and refers_in(earlier, from, renamed))
+      or (from == new_name and to == new_name and refers_in(earlier, renamed, renamed))
+    else => refers_in(earlier, from, to)
   }
 }
 
@@ -37,12 +47,12 @@ spec fn alters_after(earlier: [Change], change: Change, name: Str) -> Bool {
     :link(from, to) => from == name and not refers_in(earlier, from, to)
     :unlink(from, _) => from == name
     :changed(changed) => changed == name
-    :delete(_) | :checked(_) | :checked_all => false
+    :delete(_) | :checked(_) | :checked_all | :rename(_, _) => false
   }
 }
 
 // The component was there at the card's last check. It hasn't changed since, and neither of them
-// has been deleted.
+// has been deleted or merged into another. Either may have had another name then.
 pub spec fn has_seen_in(changes: [Change], card: Str, name: Str) -> Bool {
   last = changes.last() else return false
   earlier = changes[..changes.size - 1]
@@ -50,6 +60,9 @@ pub spec fn has_seen_in(changes: [Change], card: Str, name: Str) -> Bool {
     :checked(checked) if checked == card => entry_in(earlier, name) is not none
     :checked_all if is_card_in(earlier, card) => entry_in(earlier, name) is not none
     :delete(deleted) if deleted == card or deleted == name => false
+    :rename(renamed, _) if renamed == card or renamed == name => false
+    :rename(_, new_name) if entry_in(earlier, new_name) is none =>
+      has_seen_in(earlier, last.name_before(card), last.name_before(name))
     else => has_seen_in(earlier, card, name) and not alters_after(earlier, last, name)
   }
 }
@@ -64,6 +77,8 @@ pub spec fn fits_after(earlier: [Change], change: Change) -> Bool {
     :checked(card) => is_card_in(earlier, card)
     :checked_all => true
     :changed(name) => entry_in(earlier, name) is not none
+    :rename(name, new_name) =>
+      entry_in(earlier, name) is not none and entry_in(earlier, new_name) is none
   }
 }
 

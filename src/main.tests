@@ -140,6 +140,35 @@ test "due keeps the list of cards to look at, as they're checked and rules chang
   })
 }
 
+test "after a rename, queries answer as before, in the order of the new names" with scenarios {
+  with_game(() => {
+    expect commit_text("checked-all\nchanged burn\nchanged damage\nend").exit_code == 0
+    expect run_command("game due") == printed("fireball -> burn\nsalve -> burn\n")
+
+    expect commit_text("rename burn scorch\nrename salve balm\nend").exit_code == 0
+    expect run_command("game due") == printed("balm -> scorch\nfireball -> damage\n")
+    expect run_command("game due balm") == printed("balm -> scorch\nbalm -> scorch -> damage\n")
+    expect run_command("game affected scorch") == printed("1 balm\n1 fireball\n")
+    expect run_command("game paths fireball damage --max 2")
+      == printed("fireball -> damage\nfireball -> scorch -> damage\n")
+    expect run_command("game neighbors burn") == complaint(1, "there's no card or rule named burn")
+  })
+}
+
+test "a refused rename names its line" with scenarios {
+  with_game(() => {
+    (line, message) = each(
+      ("rename burn", "expected exactly two names"),
+      ("rename salve cure", "there's no card or rule named salve"),
+      ("rename burn burn", "burn can't be renamed to itself"),
+      ("rename fireball balm", "balm is taken"),
+    )
+    before = run_command("game export")
+    expect commit_text("rename salve balm\n{line}\nend") == complaint(1, "line 2: {message}")
+    expect run_command("game export") == before
+  })
+}
+
 test "a store from before there were checks opens, with every card due" with scenarios {
   scenarios.run(main, autostart: false, () => {
     write_file(
@@ -225,7 +254,7 @@ test "a refused batch names its line, and none of it is kept" with scenarios {
 }
 
 type Lines = List<Line> where it.size <= 3
-type Action = commit(Lines) | link(Name, Name) | compact | init | cut_power
+type Action = commit(Lines) | link(Name, Name) | rename(Name, Name) | compact | init | cut_power
 type Actions = List<Action> where it.size <= 16
 
 fn commit_to_both(edit model: Model, lines: [Line]) {
@@ -246,6 +275,7 @@ test "after any commands, every query agrees with a plain model" (actions: Actio
       match action {
         :commit(lines) => commit_to_both(edit model, lines)
         :link(from, to) => commit_to_both(edit model, [:link(from, to)])
+        :rename(name, new_name) => commit_to_both(edit model, [:rename(name, new_name)])
         :compact => expect run_command("game compact") == CommandResult {}
         :init => expect run_command("game init") == CommandResult {}
         :cut_power => power_loss()
@@ -420,6 +450,7 @@ const rework = """
   changed damage
   checked fireball
   delete salve
+  rename damage harm
   end
   """
 

@@ -14,6 +14,7 @@ pub type Line =
   | checked(Name)
   | checked_all
   | changed(Name)
+  | rename(Name, Name)
 
 pub fn Line.text(self) -> Text {
   match self {
@@ -25,6 +26,7 @@ pub fn Line.text(self) -> Text {
     :checked(card) => "checked {card.name}"
     :checked_all => "checked-all"
     :changed(name) => "changed {name.name}"
+    :rename(name, new_name) => "rename {name.name} {new_name.name}"
   }
 }
 
@@ -104,9 +106,30 @@ fn Model.apply(edit self, line: Line) -> Bool {
       if not @parts.has(name) { return false }
       @change(name)
     }
+    :rename(name, new_name) => {
+      if not @parts.has(name) or @parts.has(new_name) { return false }
+      @respell(name, new_name)
+    }
   }
 
   true
+}
+
+fn respelled(other: Name, name: Name, new_name: Name) -> Name {
+  if other == name { new_name } else { other }
+}
+
+// Writes a name that's free wherever the old one stood.
+fn Model.respell(edit self, name: Name, new_name: Name) {
+  if @parts.swap_remove(name) is some(part) { @parts[new_name] = part }
+  @links =
+    @links.map(((from, to)) => (respelled(from, name, new_name), respelled(to, name, new_name)))
+  if @since_check.swap_remove(name) is some(changed) { @since_check[new_name] = changed }
+  for card in @since_check.keys() {
+    edit changed = @since_check[card]
+    changed.swap_remove(new_name)  // That was a component that has gone.
+    if changed.has(name) { changed.add(new_name) }
+  }
 }
 
 fn Model.change(edit self, name: Name) {
