@@ -52,7 +52,7 @@ pub fn due_list(graph: Graph, limit: Length?) -> DueList {
 }
 
 // Returns each card that's due, after the Time of its last check.
-fn due_cards(graph: Graph) -> List<(Time, Text)> {
+pub fn due_cards(graph: Graph) -> List<(Time, Text)> {
   claim every pair in result { is_due(graph, pair.1) }
   claim every card: Text {
     if is_due(graph, card) {

@@ -27,8 +27,8 @@ pub type Change =
   | unlink(from: Text, to: Text)
   | checked(card: Text)
   | checked_all
-  | changed(name: Text)  // Counts as a change, though the component stays as it is.
-  | rename(name: Text, new_name: Text)
+  | changed(name: Text)                 // Counts as a change, though the component stays as it is.
+  | rename(name: Text, new_name: Text)  // If the new name is taken, this merges two rules.
 
 // What a component was called before this change, unless that merged it with another.
 pub spec fn Change.name_before(self, name: Str) -> Text {
@@ -43,6 +43,7 @@ pub type Refusal =
   | not_a_card(name: Text)
   | same_name(name: Text)
   | name_taken(name: Text)
+  | clears_due_cards(cards: List<Text>)  // Only a new batch is refused for this; see admit.stet.
 
 // The change at this index is the first that doesn't fit.
 pub data Rejected { index: Size, refusal: Refusal }
@@ -55,7 +56,10 @@ pub fn Refusal.message(self) -> Text {
     :still_referenced(name, sources) => "{name} is still referred to by {first_few(sources)}"
     :not_a_card(name) => "{name} is a rule, and only cards are checked"
     :same_name(name) => "{name} can't be renamed to itself"
-    :name_taken(name) => "{name} is taken"
+    :name_taken(name) =>
+      "{name} is taken, and only rules with the same text that point to the same things can merge"
+    :clears_due_cards(cards) =>
+      "this merge would take cards off the due list unchecked: {first_few(cards)}"
   }
 }
 
@@ -131,6 +135,14 @@ pub spec fn Graph.entry(self, name: Str) -> (Kind, Text)? {
   if @components.get(name) is some(component) { (component.kind, component.text) } else { none }
 }
 
+// They're two rules with the same text, which point to exactly the same components.
+spec fn Graph.are_twins(self, first: Str, second: Str) -> Bool {
+  first != second
+    and @entry(first) is some((:rule, _))
+    and @entry(first) == @entry(second)
+    and every target: Text { @refers(first, target) == @refers(second, target) }
+}
+
 pub spec fn Graph.accepts(self, change: Change) -> Bool {
   match change {
     :put(name, kind, _) => not @has(name) or @components[name].kind == kind
@@ -141,7 +153,7 @@ pub spec fn Graph.accepts(self, change: Change) -> Bool {
     :checked(card) => @is_card(card)
     :checked_all => true
     :changed(name) => @has(name)
-    :rename(name, new_name) => @has(name) and not @has(new_name)
+    :rename(name, new_name) => @has(name) and (not @has(new_name) or @are_twins(name, new_name))
   }
 }
 
@@ -366,7 +378,9 @@ fn Graph.mark_changed(edit self, name: Str) {
 fn Graph.rename(edit self, name: Str, new_name: Str) {
   component = @component(name)
   if name == new_name { fail Refusal.same_name(name) }
-  if @has(new_name) { fail Refusal.name_taken(new_name) }
+  if @components.get(new_name) is some(other) and not component.can_merge_with(other) {
+    fail Refusal.name_taken(new_name)
+  }
 
   // The component moves last, since it may be among its own targets and sources.
   targets = component.outgoing.keys()
@@ -375,7 +389,15 @@ fn Graph.rename(edit self, name: Str, new_name: Str) {
   for source in sources { respell(edit @components[source].outgoing, name, new_name) }
 
   moved = @components.swap_remove(name) else panic("it was found above")
-  @components[new_name] = moved
+  if edit @components.get(new_name) is some(twin) {
+    twin.incoming.add_all(moved.incoming)
+  } else {
+    @components[new_name] = moved
+  }
+}
+
+fn Component.can_merge_with(self, other: Component) -> Bool {
+  @kind is :rule and other.kind is :rule and @text == other.text and @outgoing == other.outgoing
 }
 
 fn respell(edit names: Set<Text>, name: Str, new_name: Str) {

@@ -115,6 +115,46 @@ test "a new card doesn't get the check of the one that had its name" {
     == ["blaze", "burn", "fireball"]
 }
 
+fn with_twin(changes: [Change]) -> Graph {
+  var graph = fireball_and_burn()
+  graph.apply(:put("Burn", :rule, ""))
+  graph.apply_all(changes)
+  graph
+}
+
+test "a merge leaves one reference from whatever pointed to either rule, even the rules themselves" {
+  target = each("burn", "Burn")
+  graph = with_twin([
+    :link("fireball", "Burn"),
+    :link("burn", target),
+    :link("Burn", target),
+    :rename("Burn", "burn"),
+  ])
+  var expected = fireball_and_burn()
+  expected.apply(:link("burn", "burn"))
+  expect prototype_of(graph) == prototype_of(expected)
+}
+
+fn can_merge_after(changes: [Change], first: Str = "burn") -> Bool {
+  var graph = with_twin(changes)
+  change: Change = each(:rename(first, "Burn"), :rename("Burn", first))
+  graph.apply(change) catch :name_taken(_) { return false }
+  true
+}
+
+test "only two rules with the same text and the same targets merge" {
+  expect can_merge_after([])
+  expect not can_merge_after([:put("Burn", :rule, "Ouch.")])
+  expect not can_merge_after([:link("Burn", "fireball")])
+  expect not can_merge_after([:link("Burn", "Burn"), :link("burn", "burn")])
+  expect not can_merge_after([:link("Burn", "burn"), :link("burn", "Burn")])
+  expect not can_merge_after([:delete("Burn"), :put("Burn", :card, "")])
+  expect not can_merge_after(
+    [:delete("Burn"), :put("Burn", :card, ""), :put("ice", :card, "")],
+    "ice",
+  )
+}
+
 type Name = a | b | c
 
 type Step =

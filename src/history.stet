@@ -67,6 +67,16 @@ pub spec fn has_seen_in(changes: [Change], card: Str, name: Str) -> Bool {
   }
 }
 
+// They're two rules with the same text, which point to exactly the same components.
+spec fn are_twins_in(changes: [Change], first: Str, second: Str) -> Bool {
+  first != second
+    and entry_in(changes, first) is some((:rule, _))
+    and entry_in(changes, first) == entry_in(changes, second)
+    and every target: Text {
+      refers_in(changes, first, target) == refers_in(changes, second, target)
+    }
+}
+
 pub spec fn fits_after(earlier: [Change], change: Change) -> Bool {
   match change {
     :put(name, kind, _) => if entry_in(earlier, name) is some(entry) { entry.0 == kind }
@@ -77,8 +87,8 @@ pub spec fn fits_after(earlier: [Change], change: Change) -> Bool {
     :checked(card) => is_card_in(earlier, card)
     :checked_all => true
     :changed(name) => entry_in(earlier, name) is not none
-    :rename(name, new_name) =>
-      entry_in(earlier, name) is not none and entry_in(earlier, new_name) is none
+    :rename(name, new_name) => entry_in(earlier, name) is not none
+      and (entry_in(earlier, new_name) is none or are_twins_in(earlier, name, new_name))
   }
 }
 

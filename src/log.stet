@@ -6,6 +6,7 @@
 // an old head that's put back beside its own log looks like a crash.
 import bytes { Bytes }
 import crc
+import ./admit
 import ./checks
 import ./graph { Change, Graph, Rejected }
 import ./history { History, all_fit, are_alike, builds }
@@ -224,7 +225,7 @@ pub fn plan_commit(head: Head, log: [u8], changes: [Change]) -> Update {
 
   var graph = recover(head, log)
   spec before = graph
-  graph.apply_all(changes)
+  admit.apply_batch(edit graph, changes)
 
   record = record_of(changes)
   next = head.with_record(record)

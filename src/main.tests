@@ -155,13 +155,91 @@ test "after a rename, queries answer as before, in the order of the new names" w
   })
 }
 
+fn taken(name: Str) -> Text {
+  "{name} is taken, and only rules with the same text that point to the same things can merge"
+}
+
+const respellings = """
+  rule burn Lose 1 life each turn.
+  rule Burn Lose 1 life each turn.
+  rule damage
+  rule shield Prevent the next damage.
+  card fireball Deal 3 damage, and burn.
+  card salve End one burn.
+  card ward Gain a shield.
+  link burn damage
+  link Burn damage
+  link fireball burn
+  link fireball Burn
+  link salve Burn
+  link ward shield
+  checked-all
+  rename Burn burn
+  rule shield Prevent the next 2 damage.
+  rename shield barrier
+  rename salve balm
+  rename damage harm
+  card salve Heal 2.
+  end
+  """
+
+test "renames and merges apply in order with the other lines" with scenarios {
+  scenarios.run(main, autostart: false, () => {
+    expect run_command("game init") == CommandResult {}
+    expect commit_text(respellings) == printed("committed batch 1\n")
+    expect run_command("game due") == printed("salve\nward -> barrier\n")
+    expect run_command("game neighbors burn")
+      == printed("rule burn Lose 1 life each turn.\n-> rule harm\n<- card balm\n<- card fireball\n")
+
+    expect commit_text("rename ward aegis\nrename burn barrier\nend\n")
+      == complaint(1, "line 2: {taken("barrier")}")
+    expect commit_text("rename shield guard\nend\n")
+      == complaint(1, "line 1: there's no card or rule named shield")
+    expect commit_text("rename burn burn\nend\n")
+      == complaint(1, "line 1: burn can't be renamed to itself")
+
+    exported = """
+      card balm End one burn.
+      rule barrier Prevent the next 2 damage.
+      rule burn Lose 1 life each turn.
+      card fireball Deal 3 damage, and burn.
+      rule harm
+      card salve Heal 2.
+      card ward Gain a shield.
+      link balm burn
+      link burn harm
+      link fireball burn
+      link ward barrier
+      end
+
+      """
+    expect run_command("game export") == printed(exported)
+    marks = "checked balm\nchecked fireball\nchecked ward\nchanged barrier\nchanged salve\n"
+    expect run_command("game export --checks")
+      == printed("{exported.trim_suffix("end\n")}{marks}end\n")
+  })
+}
+
+test "a merge can't take a card off the due list" with scenarios {
+  with_game(() => {
+    twin = "rule Burn Lose 2.\nlink Burn damage\ncard ember\nlink ember Burn\nchecked-all"
+    expect commit_text("{twin}\nrule Burn Lose 1 life each turn.\nend").exit_code == 0
+    expect commit_text("rename Burn burn\nend")
+      == complaint(1, "line 1: this merge would take cards off the due list unchecked: ember")
+    expect run_command("game due") == printed("ember -> Burn\n")
+
+    expect commit_text("checked ember\nrename Burn burn\nend") == printed("committed batch 3\n")
+    expect run_command("game due") == printed("")
+  })
+}
+
 test "a refused rename names its line" with scenarios {
   with_game(() => {
     (line, message) = each(
       ("rename burn", "expected exactly two names"),
       ("rename salve cure", "there's no card or rule named salve"),
       ("rename burn burn", "burn can't be renamed to itself"),
-      ("rename fireball balm", "balm is taken"),
+      ("rename fireball balm", taken("balm")),
     )
     before = run_command("game export")
     expect commit_text("rename salve balm\n{line}\nend") == complaint(1, "line 2: {message}")
@@ -451,6 +529,9 @@ const rework = """
   checked fireball
   delete salve
   rename damage harm
+  rule Freeze Skip a turn.
+  link burn Freeze
+  rename Freeze freeze
   end
   """
 

@@ -1,7 +1,8 @@
 // A slow and obvious prototype, written from README.md, to compare the commands' output with.
 import ./examples { Name, model_paths }
+import ./admit
 import ./batch
-import ./graph { Graph, Refusal }
+import ./graph { Graph, Rejected }
 
 pub type Sort = card | rule
 pub type Wording = blank | short | other
@@ -40,7 +41,9 @@ pub fn graph_after(lines: [Line]) -> Graph {
   var graph = Graph.new()
   for line in opening() + lines {
     parsed = batch.parse("{line.text()}\nend") catch _ { panic("each Line is well formed") }
-    graph.apply(parsed.changes[0]) catch Refusal(_) {}
+    var next = copy graph
+    admit.apply_batch(edit next, parsed.changes) catch Rejected(_) { continue }
+    graph = next
   }
 
   graph
@@ -107,7 +110,8 @@ fn Model.apply(edit self, line: Line) -> Bool {
       @change(name)
     }
     :rename(name, new_name) => {
-      if not @parts.has(name) or @parts.has(new_name) { return false }
+      if not @parts.has(name) or name == new_name { return false }
+      if @parts.has(new_name) { return @merge(name, new_name) }
       @respell(name, new_name)
     }
   }
@@ -130,6 +134,20 @@ fn Model.respell(edit self, name: Name, new_name: Name) {
     changed.swap_remove(new_name)  // That was a component that has gone.
     if changed.has(name) { changed.add(new_name) }
   }
+}
+
+fn Model.merge(edit self, name: Name, twin: Name) -> Bool {
+  if @parts[name].0 is :card or @parts[name] != @parts[twin] { return false }
+  if Name.all.any(to => @links.has((name, to)) != @links.has((twin, to))) { return false }
+
+  were_due = @cards().filter(card => not @reasons(card, none).is_empty())
+  for from in Name.all {
+    if @links.has((from, name)) { @links.push_unique((from, twin)) }
+  }
+
+  @links.retain(link => link.0 != name and link.1 != name)
+  @parts.swap_remove(name)
+  were_due.all(card => not @reasons(card, none).is_empty())
 }
 
 fn Model.change(edit self, name: Name) {

@@ -1,0 +1,79 @@
+import ./batch
+import ./examples { Name }
+import ./model { Line, graph_after, model_after }
+import ./report
+
+// The card a points to the rule d, and b to its twin e. Only d has changed since they were checked.
+fn with_changed_twin(lines: [Line]) -> Graph {
+  start: List<Line> = [:link(:a, :d), :link(:b, :e), :link(:a, :c), :checked_all, :changed(:d)]
+  graph_after(start + lines)
+}
+
+fn due_names(graph: Graph) -> List<Text> {
+  due.due_cards(graph).map(((_, card)) => copy card).sorted()
+}
+
+test "a merge is refused if it would take away a card's only reason" {
+  var graph = with_changed_twin([])
+  expect apply(edit graph, :rename("d", "e")) fails Refusal.clears_due_cards(["a"])
+}
+
+test "so it is if the card leads there by way of a rule, or points to both" {
+  links: List<Line> = each([:link(:a, :f), :link(:f, :d)], [:link(:a, :d), :link(:a, :e)])
+  var graph = graph_after([Line.put(:f, :rule, :blank)] + links + [:checked_all, :changed(:d)])
+  expect apply(edit graph, :rename("d", "e")) fails Refusal.clears_due_cards(["a"])
+}
+
+fn due_after_merge(lines: [Line]) -> List<Text> {
+  var graph = with_changed_twin(lines)
+  apply(edit graph, :rename("d", "e"))
+  due_names(graph)
+}
+
+test "the merge goes through once that card is checked, deleted or due for another reason" {
+  expect due_after_merge([:checked(:a)]).is_empty()
+  expect due_after_merge([:delete(:a)]).is_empty()
+  expect due_after_merge([:changed(:a)]) == ["a"]
+  expect due_after_merge([:changed(:c)]) == ["a", "c"]
+  expect due_after_merge([:changed(:e)]) == ["a", "b"]
+  expect due_after_merge([:changed(:e), :changed(:d)]) == ["a", "b"]
+}
+
+test "a merge into a rule that has changed makes its new cards due too" {
+  var graph = with_changed_twin([])
+  apply(edit graph, :rename("e", "d"))
+  expect due_names(graph) == ["a", "b"]
+}
+
+// These keep the rules d and e alike, which few rows of Lines do.
+type Step = link(Name, Name) | changed(Name) | checked(Name)
+
+fn Step.lines(self) -> List<Line> {
+  match self {
+    :link(:d | :e, to) => [:link(:d, to), :link(:e, to)]
+    :link(from, to) => [:link(from, to)]
+    :changed(name) => [:changed(name)]
+    :checked(card) => [:checked(card)]
+  }
+}
+
+test "a merge of twins is refused when a plain model's is, and else leaves the same" (
+  earlier: List<Step>,
+  later: List<Step>,
+) {
+  lines = [Line.put(:f, :rule, :blank)]
+    + earlier.flat_map(step => step.lines())
+    + [:checked_all, :changed(each(:d, :e, :f))]
+    + later.flat_map(step => step.lines())
+  var graph = graph_after(lines), model = model_after(lines)
+  if model.commit([:rename(:d, :e)]) is none {
+    expect apply(edit graph, :rename("d", "e")) fails Refusal.clears_due_cards(_)
+    return
+  }
+
+  apply(edit graph, :rename("d", "e"))
+  expect batch.text_of(graph.as_changes()) == model.export()
+  expect report.neighbors(graph, "e") == model.neighbors(:e)
+  list = due.due_list(graph, none)
+  expect list.entries.map(entry => list.search.path(entry.route)) == model.first_reasons(none)
+}
