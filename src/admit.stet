@@ -3,6 +3,7 @@
 // so it's asked once, before the commit, and not each time that the log is replayed.
 import ./due
 import ./graph { Change, Graph, Refusal, Rejected }
+import ./reach
 
 // Applies changes in order. If one is rejected, the graph is of no further use.
 pub fn apply_batch(edit graph: Graph, changes: [Change]) {
@@ -23,7 +24,31 @@ fn apply(edit graph: Graph, change: Change) {
 
 // Returns the due cards that may not be due after this change.
 fn cards_at_risk(graph: Graph, change: Change) -> List<Text> {
-  :rename(_, new_name) = change else return []
-  if not graph.has(new_name) { return [] }
-  due.due_cards(graph).map(((_, card)) => copy card)
+  :rename(name, twin) = change else return []
+  if not (graph.has(name) and graph.has(twin) and may_be_only_reason(graph, name, twin)) {
+    return []
+  }
+
+  reach.all_leading_to(graph, name)
+    .keys()
+    .filter(
+      card => graph.has_seen(card, card)
+        and graph.has_seen(card, twin)
+        and not graph.has_seen(card, name)
+    )
+}
+
+// Some card has missed the rule's last change, yet seen its twin and something that points to it.
+// Few merges have such a card, and the rest need no search.
+fn may_be_only_reason(graph: Graph, name: Str, twin: Str) -> Bool {
+  require graph.has(name), graph.has(twin)
+
+  rule = graph.components[name]
+  source_times = rule.incoming.keys().map(source => graph.components[source].changed_at)
+  oldest_source = source_times.min() else return false
+  earliest = max(oldest_source, graph.components[twin].changed_at)
+  earliest < rule.changed_at
+    and graph.components.any(
+      (_, card) => card.kind is :card and earliest <= graph.last_check(card) < rule.changed_at
+    )
 }

@@ -156,6 +156,21 @@ pub fn distances_to(graph: Graph, target: Str, limit: Length) -> Map<Text, Lengt
   distances
 }
 
+// Returns the target, and every component that leads to it by any number of references.
+pub fn all_leading_to(graph: Graph, target: Str) -> Set<Text> {
+  require graph.has(target)
+
+  var found = Set<Text>(), waiting: List<Text> = [target]
+  found.add(target)
+  while waiting.pop() is some(name) {
+    for source in graph.components[name].incoming {
+      if found.add(source) { waiting.push(source) }
+    }
+  }
+
+  found
+}
+
 pub spec fn is_affected(
   graph: Graph,
   target: Str,
