@@ -35,6 +35,10 @@ pub spec fn Change.name_before(self, name: Str) -> Text {
   if self is :rename(renamed, new_name) and name == new_name { renamed } else { name }
 }
 
+pub spec fn Change.name_after(self, name: Str) -> Text {
+  if self is :rename(renamed, new_name) and name == renamed { new_name } else { name }
+}
+
 pub type Refusal =
   | unknown(name: Text)
   | other_kind(name: Text, kind: Kind)
@@ -212,6 +216,15 @@ pub spec fn Graph.has_seen_after(self, change: Change, card: Str, name: Str) -> 
   }
 }
 
+// This graph is what the change makes of the one before.
+pub spec fn Graph.follows(self, before: Graph, change: Change) -> Bool {
+  (every name: Text { @entry(name) == before.entry_after(change, name) })
+    and (every from: Text, to: Text { @refers(from, to) == before.refers_after(change, from, to) })
+    and every card: Text, name: Text {
+      @has_seen(card, name) == before.has_seen_after(change, card, name)
+    }
+}
+
 // Fails with a Refusal if the change doesn't fit this graph.
 pub fn Graph.apply(edit self, change: Change) {
   claim fails == not (old self).accepts(change)
@@ -233,6 +246,16 @@ pub fn Graph.apply(edit self, change: Change) {
   claim if succeeds {
     every card: Text, name: Text {
       @has_seen(card, name) == (old self).has_seen_after(change, card, name)
+    }
+  }
+
+  // A rename leaves nothing pointing to the old name, and loses no reference.
+  claim if succeeds and change is :rename(name, _) {
+    every from: Text, to: Text {
+      not @refers(from, name)
+        and if (old self).refers(from, to) {
+          @refers(change.name_after(from), change.name_after(to))
+        }
     }
   }
 
@@ -314,17 +337,7 @@ fn Graph.delete(edit self, name: Str) {
 
   targets = component.outgoing.keys()
   for done, target in targets {
-    invariant every other: Text { @components.has(other) == (old @components).has(other) }
-    invariant every other: Text {
-      if @components.has(other) {
-        @components[other].kind == (old @components)[other].kind
-          and @components[other].text == (old @components)[other].text
-          and @components[other].added_at == (old @components)[other].added_at
-          and @components[other].changed_at == (old @components)[other].changed_at
-          and @components[other].checked_at == (old @components)[other].checked_at
-      }
-    }
-
+    invariant differ_only_in_references(old @components, @components)
     invariant every from: Text, to: Text {
       if @components.has(from) {
         @components[from].outgoing.has(to) == (old @components)[from].outgoing.has(to)
@@ -376,6 +389,10 @@ fn Graph.mark_changed(edit self, name: Str) {
 
 // It's only spelling, so every Time stays as it is.
 fn Graph.rename(edit self, name: Str, new_name: Str) {
+  claim fails == not (old self).accepts(:rename(name, new_name))
+  claim if fails { identical(self, old self) }
+  claim if succeeds { @follows(old self, :rename(name, new_name)) }
+
   component = @component(name)
   if name == new_name { fail Refusal.same_name(name) }
   if @components.get(new_name) is some(other) and not component.can_merge_with(other) {
@@ -385,8 +402,19 @@ fn Graph.rename(edit self, name: Str, new_name: Str) {
   // The component moves last, since it may be among its own targets and sources.
   targets = component.outgoing.keys()
   sources = component.incoming.keys()
-  for target in targets { respell(edit @components[target].incoming, name, new_name) }
-  for source in sources { respell(edit @components[source].outgoing, name, new_name) }
+  for done, target in targets {
+    invariant differ_only_in_references(old @components, @components)
+    invariant is_respelled(old @components, @components, targets[..done], [], name, new_name)
+
+    respell(edit @components[target].incoming, name, new_name)
+  }
+
+  for done, source in sources {
+    invariant differ_only_in_references(old @components, @components)
+    invariant is_respelled(old @components, @components, targets, sources[..done], name, new_name)
+
+    respell(edit @components[source].outgoing, name, new_name)
+  }
 
   moved = @components.swap_remove(name) else panic("it was found above")
   if edit @components.get(new_name) is some(twin) {
@@ -394,15 +422,78 @@ fn Graph.rename(edit self, name: Str, new_name: Str) {
   } else {
     @components[new_name] = moved
   }
+
+  prove every from: Text, to: Text {
+    (@components.has(from) and @components[from].outgoing.has(to))
+      == (old self).refers_after(:rename(name, new_name), from, to)
+  }
+
+  prove every from: Text, to: Text {
+    (@components.has(to) and @components[to].incoming.has(from))
+      == (old self).refers_after(:rename(name, new_name), from, to)
+  }
 }
 
 fn Component.can_merge_with(self, other: Component) -> Bool {
+  claim result
+    == (@kind is :rule
+      and other.kind is :rule
+      and @text == other.text
+      and every target: Text { @outgoing.has(target) == other.outgoing.has(target) })
+
   @kind is :rule and other.kind is :rule and @text == other.text and @outgoing == other.outgoing
 }
 
 fn respell(edit names: Set<Text>, name: Str, new_name: Str) {
   names.swap_remove(name)
   names.add(new_name)
+}
+
+spec fn differ_only_in_references(
+  before: Map<Text, Component>,
+  after: Map<Text, Component>,
+) -> Bool {
+  every name: Text {
+    after.has(name) == before.has(name)
+      and if after.has(name) {
+        after[name].kind == before[name].kind
+          and after[name].text == before[name].text
+          and after[name].added_at == before[name].added_at
+          and after[name].changed_at == before[name].changed_at
+          and after[name].checked_at == before[name].checked_at
+      }
+  }
+}
+
+// The new name stands for the old one in just these targets' and these sources' lists.
+spec fn is_respelled(
+  before: Map<Text, Component>,
+  after: Map<Text, Component>,
+  targets: [Text],
+  sources: [Text],
+  name: Str,
+  new_name: Str,
+) -> Bool {
+  (every from: Text, to: Text {
+    if before.has(to) and after.has(to) {
+      after[to].incoming.has(from)
+        == if targets.has(to) and (from == name or from == new_name) {
+          from == new_name
+        } else {
+          before[to].incoming.has(from)
+        }
+    }
+  })
+    and every from: Text, to: Text {
+      if before.has(from) and after.has(from) {
+        after[from].outgoing.has(to)
+          == if sources.has(from) and (to == name or to == new_name) {
+            to == new_name
+          } else {
+            before[from].outgoing.has(to)
+          }
+      }
+    }
 }
 
 // Returns changes that build this graph from an empty one, in order of their names. They check

@@ -134,14 +134,7 @@ pub proof fn nothing_is_seen_without_checks(changes: [Change], card: Str, name: 
 pub proof fn one_more(earlier: [Change], change: Change, before: Graph, after: Graph) {
   require builds(earlier, before)
   claim all_fit(earlier + [change]) == before.accepts(change)
-  claim if before.accepts(change)
-      and (every name: Text { after.entry(name) == before.entry_after(change, name) })
-      and (every from: Text, to: Text {
-        after.refers(from, to) == before.refers_after(change, from, to)
-      })
-      and (every card: Text, name: Text {
-        after.has_seen(card, name) == before.has_seen_after(change, card, name)
-      }) {
+  claim if before.accepts(change) and after.follows(before, change) {
     builds(earlier + [change], after)
   }
 }

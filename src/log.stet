@@ -216,9 +216,9 @@ pub fn plan_commit(head: Head, log: [u8], changes: [Change]) -> Update {
   claim every past: History {
     if head.holds(log, past.changes) {
       if succeeds {
-        result.leaves(head, log, past.changes + changes)
+        result.leaves(head, log, past.changes + changes) and admit.is_allowed(past.changes, changes)
       } else {
-        fails Rejected(_) and not all_fit(past.changes + changes)
+        fails Rejected(_) and not admit.is_allowed(past.changes, changes)
       }
     }
   }

@@ -159,16 +159,69 @@ pub fn distances_to(graph: Graph, target: Str, limit: Length) -> Map<Text, Lengt
 // Returns the target, and every component that leads to it by any number of references.
 pub fn all_leading_to(graph: Graph, target: Str) -> Set<Text> {
   require graph.has(target)
+  claim every name: Text { result.has(name) == reaches(graph, name, target) }
 
+  proof reaches_itself(graph, target)
   var found = Set<Text>(), waiting: List<Text> = [target]
   found.add(target)
-  while waiting.pop() is some(name) {
-    for source in graph.components[name].incoming {
+  loop {
+    invariant every name in waiting { found.has(name) }
+    invariant every name: Text {
+      if found.has(name) { graph.has(name) and reaches(graph, name, target) }
+    }
+
+    invariant every from: Text, to: Text {
+      if graph.refers(from, to) and found.has(to) { found.has(from) or waiting.has(to) }
+    }
+
+    spec before = waiting
+    name = waiting.pop() else break
+    prove every other in before { other == name or waiting.has(other) }
+    sources = graph.components[name].incoming.keys()
+    prove every source: Text { sources.has(source) == graph.refers(source, name) }
+    for done, source in sources {
+      invariant every i in 0..done { found.has(sources[i]) }
+      invariant every other in waiting { found.has(other) }
+      invariant every other: Text {
+        if found.has(other) { graph.has(other) and reaches(graph, other, target) }
+      }
+
+      invariant every from: Text, to: Text {
+        if graph.refers(from, to) and found.has(to) {
+          found.has(from) or waiting.has(to) or to == name
+        }
+      }
+
+      proof reaches_through(graph, source, name, target)
       if found.add(source) { waiting.push(source) }
     }
   }
 
+  prove every name: Text, steps: Steps {
+    if leads_to(graph, name, target, steps.count) { found.has(name) }
+  } by {
+    nothing_else_leads_in(graph, found, name, target, steps.count)
+  }
+
   found
+}
+
+proof fn nothing_else_leads_in(graph: Graph, names: Set<Text>, from: Text, target: Str, most: Int) {
+  require names.has(target)
+  require every source: Text, name: Text {
+    if graph.refers(source, name) and names.has(name) { names.has(source) }
+  }
+
+  claim if leads_to(graph, from, target, most) { names.has(from) }
+  decreases most
+
+  if most > 0 {
+    prove every next: Text {
+      if leads_to(graph, next, target, most - 1) { names.has(next) }
+    } by {
+      nothing_else_leads_in(graph, names, next, target, most - 1)
+    }
+  }
 }
 
 pub spec fn is_affected(

@@ -5,19 +5,61 @@ import ./graph { Change, Graph }
 import ./history { builds }
 import ./reach { Steps, leads_to, reaches }
 
-// Once a card is due, it stays due until it's checked or deleted.
-pub proof fn until_checked(
-  earlier: [Change],
-  change: Change,
-  before: Graph,
-  after: Graph,
-  card: Text,
-) {
-  require builds(earlier, before), builds(earlier + [change], after), is_due(before, card)
-  require change != :checked(card), change != :checked_all, change != :delete(card)
+pub spec fn checks_or_deletes(change: Change, card: Text) -> Bool {
+  change == :checked(card) or change == :checked_all or change == :delete(card)
+}
+
+// Each card that was due still is, by its new name if it has one, unless it's checked or deleted.
+pub spec fn keeps_due(before: Graph, change: Change, after: Graph) -> Bool {
+  every card: Text {
+    if is_due(before, card) and not checks_or_deletes(change, card) {
+      is_due(after, change.name_after(card))
+    }
+  }
+}
+
+// After the earlier changes, this one takes a card off the list unchecked.
+pub spec fn clears_a_card(earlier: [Change], change: Change) -> Bool {
+  opaque
+  any before: Graph, after: Graph {
+    builds(earlier, before)
+      and builds(earlier + [change], after)
+      and not keeps_due(before, change, after)
+  }
+}
+
+// Any two graphs that the changes build will do, to tell whether they clear a card.
+pub proof fn judged_by(earlier: [Change], change: Change, before: Graph, after: Graph) {
+  require builds(earlier, before), builds(earlier + [change], after)
+  claim clears_a_card(earlier, change) == not keeps_due(before, change, after)
+
+  prove every first: Graph, second: Graph {
+    if builds(earlier, first) and builds(earlier + [change], second) {
+      keeps_due(first, change, second) == keeps_due(before, change, after)
+    }
+  } by {
+    same_are_due(earlier, first, before)
+    same_are_due(earlier + [change], second, after)
+  }
+}
+
+proof fn same_are_due(changes: [Change], first: Graph, second: Graph) {
+  require builds(changes, first), builds(changes, second)
+  claim every card: Text { is_due(first, card) == is_due(second, card) }
+
+  prove every card: Text, name: Text {
+    is_reason(first, card, name) == is_reason(second, card, name)
+  } by {
+    when_rebuilt(changes, first, second, card, name)
+  }
+}
+
+// Once a card is due, it stays due until it's checked or deleted. For renames, see renames.stet.
+pub proof fn until_checked(before: Graph, change: Change, after: Graph, card: Text) {
+  require before.accepts(change), after.follows(before, change), is_due(before, card)
+  require change is not :rename(_, _), not checks_or_deletes(change, card)
   claim is_due(after, card)
 
-  prove (earlier + [change])[..earlier.size] == earlier
   prove after.is_card(card)
   prove every name: Text {
     if after.has_seen(card, name) { before.has_seen(card, name) }
