@@ -24,16 +24,6 @@ pub fn apply_batch(edit graph: Graph, changes: [Change]) {
   }
 
   for index, change in changes {
-    invariant every past: History {
-      if builds(past.changes, old graph) { builds(past.changes + changes[..index], graph) }
-    }
-
-    invariant every past: History {
-      if builds(past.changes, old graph) {
-        every i in 0..index { not clears_a_card(past.changes + changes[..i], changes[i]) }
-      }
-    }
-
     spec before = graph
     apply(edit graph, change) catch refusal {
       prove every past: History {

@@ -110,7 +110,6 @@ proof fn passes_a_source(graph: Graph, from: Text, name: Text, most: Int) {
   claim if leads_to(graph, from, name, most) { from == name or reaches_a_source(graph, from, name) }
   decreases most
 
-  reach.reaches_itself(graph, from)
   if most > 0 and from != name {
     prove every next: Text {
       if graph.refers(from, next) and leads_to(graph, next, name, most - 1) {

@@ -38,6 +38,7 @@ pub proof fn judged_by(earlier: [Change], change: Change, before: Graph, after: 
       keeps_due(first, change, second) == keeps_due(before, change, after)
     }
   } by {
+    // The two pairs agree on what's due, both before the change and after it.
     same_are_due(earlier, first, before)
     same_are_due(earlier + [change], second, after)
   }
@@ -65,6 +66,7 @@ pub proof fn until_checked(before: Graph, change: Change, after: Graph, card: Te
     if after.has_seen(card, name) { before.has_seen(card, name) }
   }
 
+  // Whatever loses a reference has changed, or is gone.
   prove every from: Text, to: Text {
     if before.refers(from, to) { after.refers(from, to) or not after.has_seen(card, from) }
   }
