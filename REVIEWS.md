@@ -1,5 +1,93 @@
 # Reviews
 
+## 2027-01-06, of cd5aa44
+
+A second look at the same code, where the review below didn't look. Its two bugs are still open.
+I found three more: one in README.md's steps for a backup, and two of speed. No query gave a wrong
+answer. The review took two sittings, and each bug and each case for the owner was seen in both.
+
+### Bugs
+
+**1. README.md's steps make no backup of a store that's reached by a link, and its check passes.**
+Every command accepts such a store. With `cardgraph real init` and `ln -s real game`, commit `card a`.
+Copy it as README.md says, by `cp -a game backup`. Commit `delete a`, and restore it as README.md
+says, by `mv game game.broken && cp -a backup game`.
+- Right: `a` is back. The owner asked for a way to copy and restore a store safely, and links aren't
+  among the things that README.md calls unsupported.
+- Seen: `backup` is just another link to `real`. `status` exits with 0 on the backup and after the
+  restore, when it says `cards 0`. There never was a copy, and nothing said so.
+
+**2. One more reference takes a short `paths` query from 0.2 s to over three minutes.** Commit what
+this prints to a new store, and run `paths turn win --max 5`. A deck lists every card, and every card
+names the turn.
+
+```python
+print("rule turn\nrule deck\nrule win\nlink deck win\nlink turn win")
+for i in range(20_000): print(f"rule r{i}\nlink turn r{i}\nlink r{i} deck")
+for i in range(100_000): print(f"card c{i}\nlink deck c{i}\nlink c{i} turn")
+print("end")
+```
+
+- Right: under a second. No card is on any of the 20,001 paths, and `--max 3` finds them all in 0.2 s.
+  Without `link turn win`, which adds one path, `--max 5` takes 0.2 s too. README.md allows a slow
+  worst case, but says that a search "is quick among crowds of cards that lead nowhere".
+- Seen: 206 s, and 361 s on a second run. With 1,000 rules in place of 20,000, it's 11 to 16 s.
+
+**3. Merging each card's own copy of a rule takes over a minute, though no card was ever checked.**
+Commit what this prints to a new store, as an import might that gives each card its own rule.
+
+```python
+print("rule damage\nrule poison x\nlink poison damage")
+for i in range(100_000):
+    print(f"card c{i}\nrule poison{i} x\nlink c{i} poison{i}\nlink poison{i} damage")
+print("end")
+```
+
+Then commit one batch of `rename poison0 poison` to `rename poison99999 poison`.
+- Right: under a second. With `burn` for `poison` throughout, it takes 0.3 s, and a name is only
+  spelling. Unlike in the two bugs below, no rule is reworded, and each is merged straight into the
+  one that stays.
+- Seen: 82 s, and 205 s on a second run. With 20,000 cards it's 3 to 4 s, with or without a
+  `checked-all` first, and under 0.1 s for `burn`. Later commands are quick.
+
+### For the owner to decide
+
+README.md or NOTES.md allows each of these, so I don't count them as bugs.
+
+1. **`paths` is slow on a long detour that can be walked both ways.** Link each of `c0` to `c9999` to
+   the next and back, and link the first and the last to `win`. `paths c0 win --max 1000000` takes
+   12 s to find its two paths. With 100,000 cards I stopped it after a minute.
+2. **A stray file makes a new store count as damaged.** After `init` and `touch game/log.2027`,
+   `status` exits with 3, and says that a log is gone. Nothing is lost, but NOTES.md's remedy is to
+   restore the folder, and the message doesn't name the file.
+
+### What I tried, and found sound
+In the first sitting:
+- 6,268 runs of the built program with a system call made to fail, by `strace`: each file call of
+  `init`, `status`, `compact`, a commit and a compacting commit, with `EIO`, `ENOSPC`, `EACCES` and
+  `EINTR`. After exit 0 the batch was there, after 2 it wasn't, and after 4 it was whole or absent.
+  The next commit always worked. In 45 runs, an error that `fcntl` can't really give stopped the
+  runtime at its start, with the store unchanged. I didn't try a power cut.
+- Both forms of `due`, on 3,464 deep stores of 60 to 400 components with checks between their changes,
+  before and after `compact`. All 69,280 answers matched a plain model.
+- Commits while 16 readers keep querying a store of a million references. None took 2 s.
+- `paths` among a million random references, with `--max` up to 10: 152,151 paths in 2.3 s.
+- Odd names for the folder, such as `help`, `ln/../w` and bytes that aren't UTF-8. Components
+  named like options or keywords, such as `--max`, `-1/-1`, `->` and `end`. Persian, emoji, and
+  Unicode's other blanks in names and texts.
+- A batch from a named pipe, a link, `/dev/stdin` or a folder, and closed standard streams.
+
+In the second, which repeated only a sample of those (152 failed calls and 1,600 `due` queries):
+- 4,000 `paths` queries in 400 stores where a few cards have over 30 references. All 310,326 paths,
+  and their order, matched a plain search.
+- Every character that a text allows, at its start, middle and end, through `export` and back.
+- An export cut short at every byte, or given twice in one batch. Each was refused, unless it lacked
+  only its last newline.
+- A user's files in the store's folder with names like temporary ones, such as `.partial-notes` and
+  `head.tmp`. A commit left them alone.
+- Deleting 100,000 cards around one rule, and `due` after 100,000 checks between as many changes.
+  Each took under a second.
+
 ## 2027-01-06, of d094865
 
 Two bugs, both of speed, in batches of many merges. I found no panic, no answer that README.md or
