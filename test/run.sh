@@ -25,7 +25,7 @@ expect 0 'committed batch 1\n' game commit first.txt
 expect 1 '' game commit < refused.txt
 expect 0 'rule burn\n<- card fireball\n' game neighbors burn
 
-# A copy that's made as README.md says is a store of its own.
+# A copy of the folder is a store of its own. backup.py tries README.md's steps.
 cp -a game backup
 printf 'delete fireball\nend\n' | expect 0 'committed batch 2\n' game commit
 
