@@ -233,6 +233,36 @@ test "a merge can't take a card off the due list" with scenarios {
   })
 }
 
+const reworded_twin = """
+  rule burn Lose 1.
+  rule Burn Lose 5.
+  rule heal
+  rule life
+  card fireball
+  card salve
+  link fireball burn
+  link salve Burn
+  link salve heal
+  link heal life
+  checked-all
+  rule Burn Lose 1.
+  changed life
+  end
+  """
+
+test "a merge can't hide a rewrite from a card that has other reasons" with scenarios {
+  scenarios.run(main, autostart: false, () => {
+    expect run_command("game init") == CommandResult {}
+    expect commit_text(reworded_twin) == printed("committed batch 1\n")
+    expect commit_text("rename Burn burn\nend").exit_code == 1
+    expect commit_text("changed salve\nrename Burn burn\nchecked-all\nend").exit_code == 1
+    expect run_command("game due salve") == printed("salve -> Burn\nsalve -> heal -> life\n")
+
+    expect commit_text("changed burn\nrename Burn burn\nend") == printed("committed batch 2\n")
+    expect run_command("game due") == printed("fireball -> burn\nsalve -> burn\n")
+  })
+}
+
 test "a refused rename names its line" with scenarios {
   with_game(() => {
     (line, message) = each(
