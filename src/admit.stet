@@ -6,7 +6,7 @@ import ./graph { Change, Graph, Refusal, Rejected }
 import ./history { History, all_fit, builds }
 import ./reach
 import ./renames { is_at_risk }
-import ./stays_due { checks_or_deletes, clears_a_card, keeps_due }
+import ./stays_due { checks_or_deletes, clears_a_card, keeps_due, keeps_reasons }
 
 // Each change of the batch fits, and none takes a card off the due list unchecked.
 pub spec fn is_allowed(earlier: [Change], batch: [Change]) -> Bool {
@@ -62,6 +62,7 @@ proof fn one_more(earlier: [Change], change: Change, before: Graph, after: Graph
 fn apply(edit graph: Graph, change: Change) {
   claim if (old graph).accepts(change) { graph.follows(old graph, change) }
   claim succeeds == ((old graph).accepts(change) and keeps_due(old graph, change, graph))
+  claim if succeeds { keeps_reasons(old graph, change, graph) }
 
   at_risk = cards_at_risk(graph, change)
   graph.apply(change)

@@ -140,14 +140,18 @@ fn Model.merge(edit self, name: Name, twin: Name) -> Bool {
   if @parts[name].0 is :card or @parts[name] != @parts[twin] { return false }
   if Name.all.any(to => @links.has((name, to)) != @links.has((twin, to))) { return false }
 
-  were_due = @cards().filter(card => not @reasons(card, none).is_empty())
+  had_it = @cards().filter(card => @has_reason(card, name))
   for from in Name.all {
     if @links.has((from, name)) { @links.push_unique((from, twin)) }
   }
 
   @links.retain(link => link.0 != name and link.1 != name)
   @parts.swap_remove(name)
-  were_due.all(card => not @reasons(card, none).is_empty())
+  had_it.all(card => @has_reason(card, twin))
+}
+
+fn Model.has_reason(self, card: Name, name: Name) -> Bool {
+  @reasons(card, none).any(path => path.last() == name.name)
 }
 
 fn Model.change(edit self, name: Name) {

@@ -18,6 +18,15 @@ pub spec fn keeps_due(before: Graph, change: Change, after: Graph) -> Bool {
   }
 }
 
+// After a rename or a merge, each card still has each reason that it had, by their new names.
+pub spec fn keeps_reasons(before: Graph, change: Change, after: Graph) -> Bool {
+  every card: Text, name: Text {
+    if change is :rename(_, _) and is_reason(before, card, name) {
+      is_reason(after, change.name_after(card), change.name_after(name))
+    }
+  }
+}
+
 // After the earlier changes, this one takes a card off the list unchecked.
 pub spec fn clears_a_card(earlier: [Change], change: Change) -> Bool {
   opaque
