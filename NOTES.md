@@ -1,14 +1,7 @@
 # Notes
 
 ## Open questions about the spec
-- **Should a merge be refused if it would take a card off the due list?** Say `salve` is due only
-  because `Burn` changed, and was checked since `burn` did. The ticket allows `rename Burn burn` and
-  calls it no change, so by rule 8 `salve` would stop being due, against rule 9. Just those merges
-  are refused. To let them through, something would have to count as changed: either `burn`, which
-  makes its other cards due too, or what pointed to `Burn`. A `changed` line before the merge does
-  either one.
-- **Should a merge be able to make a card due?** It can now, by rule 8: a card that led to OLD leads
-  to NEW, which may have been added or changed since that card's check.
+None.
 
 ## Rules that must always hold
 1. A batch is there whole or not at all, whenever the process is killed, even during recovery.
@@ -26,6 +19,8 @@
 11. After a rename to a free name, every query answers as it did before, with the new name in place
     of the old, and with its order and ties going by the new name.
 12. A rename leaves nothing pointing to the old name, and whatever pointed to it points to the new.
+13. After a rename or a merge, every card still has each reason that it had, with NEW in place of OLD.
+14. A backup made by README.md's steps holds the store as it was then, whatever I commit afterwards.
 
 Three things are unsupported, and after any of them rules 1, 2, 7 and 10 don't hold. README.md says
 how to copy and restore a store safely.
@@ -49,8 +44,9 @@ how to copy and restore a store safely.
   something that's renamed.
 - A rename to a name that's taken is a *merge*. What the two rules point to is compared as it stands
   before that line, so two that each point to themselves, or each to the other, don't merge.
-- After a merge, NEW has last changed when it had before, and OLD's changes go with OLD. A merge is
-  refused if a due card would then not be due, as of that line, even if a later line checks it.
+- After a merge, NEW has last changed when it had before, and OLD's changes go with OLD. A merge that
+  would break rule 13 is refused as of its own line, even if a later line checks the card. One that
+  an older program committed stays as it is.
 - `checked` and `checked-all` count as of their own line, so a later line of the same batch can make
   a card due again. `checked` of a rule or a missing name refuses the batch, and so does `changed`
   of a missing name. Deleting a card forgets its check.

@@ -1,17 +1,17 @@
-// Applies a new batch. Each change has to fit, and mustn't take a card off the due list unchecked,
-// as a merge would if the rule that goes is a card's only reason. That takes a search to find out,
-// so it's asked once, before the commit, and not each time that the log is replayed.
-import ./due { is_due }
+// Applies a new batch. Each change has to fit, and mustn't hide a reason from a card, as a merge
+// would if the card has seen the rule that stays, but not the one that goes. That takes a search to
+// find out, so it's asked once, before the commit, and not each time that the log is replayed. An
+// older log may also have such a merge, and still has to open.
 import ./graph { Change, Graph, Refusal, Rejected }
 import ./history { History, all_fit, builds }
 import ./reach
-import ./renames { is_at_risk }
-import ./stays_due { checks_or_deletes, clears_a_card, keeps_due, keeps_reasons }
+import ./renames { is_hidden_from }
+import ./stays_due { hides_a_reason, hides_nothing }
 
-// Each change of the batch fits, and none takes a card off the due list unchecked.
+// Each change of the batch fits, and none hides a reason from a card.
 pub spec fn is_allowed(earlier: [Change], batch: [Change]) -> Bool {
   all_fit(earlier + batch)
-    and every i in 0..batch.size { not clears_a_card(earlier + batch[..i], batch[i]) }
+    and every i in 0..batch.size { not hides_a_reason(earlier + batch[..i], batch[i]) }
 }
 
 // Applies changes in order. If one is rejected, the graph is of no further use.
@@ -39,7 +39,7 @@ pub fn apply_batch(edit graph: Graph, changes: [Change]) {
     prove every past: History {
       if builds(past.changes, old graph) {
         builds(past.changes + changes[..index + 1], graph)
-          and not clears_a_card(past.changes + changes[..index], change)
+          and not hides_a_reason(past.changes + changes[..index], change)
       }
     } by {
       one_more(past.changes + changes[..index], change, before, graph)
@@ -52,7 +52,7 @@ proof fn one_more(earlier: [Change], change: Change, before: Graph, after: Graph
   claim all_fit(earlier + [change]) == before.accepts(change)
   claim if before.accepts(change) and after.follows(before, change) {
     builds(earlier + [change], after)
-      and clears_a_card(earlier, change) == not keeps_due(before, change, after)
+      and hides_a_reason(earlier, change) == not hides_nothing(before, change, after)
   }
 
   history.one_more(earlier, change, before, after)
@@ -61,69 +61,35 @@ proof fn one_more(earlier: [Change], change: Change, before: Graph, after: Graph
 
 fn apply(edit graph: Graph, change: Change) {
   claim if (old graph).accepts(change) { graph.follows(old graph, change) }
-  claim succeeds == ((old graph).accepts(change) and keeps_due(old graph, change, graph))
-  claim if succeeds { keeps_reasons(old graph, change, graph) }
+  claim succeeds == ((old graph).accepts(change) and hides_nothing(old graph, change, graph))
 
-  at_risk = cards_at_risk(graph, change)
+  cards = cards_hidden_from(graph, change)
   graph.apply(change)
-  prove graph.follows(old graph, change)
-  prove every card: Text {
-    if is_due(old graph, card) and not checks_or_deletes(change, card) and not at_risk.has(card) {
-      is_due(graph, change.name_after(card))
-    }
-  } by {
-    renames.stays_due_unless_at_risk(old graph, change, graph, card)
+  proof renames.only_merges_hide(old graph, change, graph)
+  if change is :rename(name, twin) and not cards.is_empty() {
+    fail Refusal.hides_change(name, twin, cards.sorted())
   }
-
-  if at_risk.is_empty() { return }
-
-  still_due = Set.of(due.due_cards(graph).map(((_, card)) => copy card))
-  cleared = at_risk.filter(card => not still_due.has(card))
-  if not cleared.is_empty() { fail Refusal.clears_due_cards(cleared.sorted()) }
 }
 
-// Returns the due cards that may not be due after this change.
-fn cards_at_risk(graph: Graph, change: Change) -> List<Text> {
-  claim if graph.accepts(change) {
-    every card in result {
-      is_due(graph, card)
-        and not checks_or_deletes(change, card)
-        and change.name_after(card) == card
-    }
-  }
-
-  claim every card: Text {
-    if is_at_risk(graph, change, card) { result.has(card) }
-  }
+// Returns the cards that would lose a reason to this change.
+fn cards_hidden_from(graph: Graph, change: Change) -> List<Text> {
+  claim every card: Text { result.has(card) == is_hidden_from(graph, change, card) }
 
   :rename(name, twin) = change else return []
-  if not (graph.has(name) and graph.has(twin) and may_be_only_reason(graph, name, twin)) {
+  if not (graph.has(name) and graph.has(twin)) { return [] }
+
+  // Few merges have a card that was checked between the two rules' changes. The rest need no
+  // search.
+  since = graph.components[twin].changed_at
+  until = graph.components[name].changed_at
+  if since >= until
+      or not graph.components.any(
+        (_, card) => card.kind is :card and since <= graph.last_check(card) < until
+      ) {
     return []
   }
 
   reach.all_leading_to(graph, name)
     .keys()
-    .filter(
-      card => graph.has_seen(card, card)
-        and graph.has_seen(card, twin)
-        and not graph.has_seen(card, name)
-    )
-}
-
-// Some card has missed the rule's last change, yet seen its twin and something that points to it.
-// Few merges have such a card, and the rest need no search.
-fn may_be_only_reason(graph: Graph, name: Str, twin: Str) -> Bool {
-  require graph.has(name), graph.has(twin)
-  claim every card: Text {
-    if is_at_risk(graph, :rename(name, twin), card) { result }
-  }
-
-  rule = graph.components[name]
-  source_times = rule.incoming.keys().map(source => graph.components[source].changed_at)
-  oldest_source = source_times.min() else return false
-  earliest = max(oldest_source, graph.components[twin].changed_at)
-  earliest < rule.changed_at
-    and graph.components.any(
-      (_, card) => card.kind is :card and earliest <= graph.last_check(card) < rule.changed_at
-    )
+    .filter(card => graph.has_seen(card, twin) and not graph.has_seen(card, name))
 }

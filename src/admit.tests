@@ -1,4 +1,5 @@
 import ./batch
+import ./due
 import ./examples { Name }
 import ./model { Line, graph_after, model_after }
 import ./report
@@ -15,13 +16,18 @@ fn due_names(graph: Graph) -> List<Text> {
 
 test "a merge is refused if it would take away a card's only reason" {
   var graph = with_changed_twin([])
-  expect apply(edit graph, :rename("d", "e")) fails Refusal.clears_due_cards(["a"])
+  expect apply(edit graph, :rename("d", "e")) fails Refusal.hides_change("d", "e", ["a"])
 }
 
 test "so it is if the card leads there by way of a rule, or points to both" {
   links: List<Line> = each([:link(:a, :f), :link(:f, :d)], [:link(:a, :d), :link(:a, :e)])
   var graph = graph_after([Line.put(:f, :rule, :blank)] + links + [:checked_all, :changed(:d)])
-  expect apply(edit graph, :rename("d", "e")) fails Refusal.clears_due_cards(["a"])
+  expect apply(edit graph, :rename("d", "e")) fails Refusal.hides_change("d", "e", ["a"])
+}
+
+test "so it is if the card has other reasons" {
+  var graph = with_changed_twin([:changed(each(:a, :c))])
+  expect apply(edit graph, :rename("d", "e")) fails Refusal.hides_change("d", "e", ["a"])
 }
 
 fn due_after_merge(lines: [Line]) -> List<Text> {
@@ -30,11 +36,9 @@ fn due_after_merge(lines: [Line]) -> List<Text> {
   due_names(graph)
 }
 
-test "the merge goes through once that card is checked, deleted or due for another reason" {
+test "the merge goes through once that card is checked or deleted, or the twin has changed" {
   expect due_after_merge([:checked(:a)]).is_empty()
   expect due_after_merge([:delete(:a)]).is_empty()
-  expect due_after_merge([:changed(:a)]) == ["a"]
-  expect due_after_merge([:changed(:c)]) == ["a", "c"]
   expect due_after_merge([:changed(:e)]) == ["a", "b"]
   expect due_after_merge([:changed(:e), :changed(:d)]) == ["a", "b"]
 }
@@ -67,7 +71,7 @@ test "a merge of twins is refused when a plain model's is, and else leaves the s
     + later.flat_map(step => step.lines())
   var graph = graph_after(lines), model = model_after(lines)
   if model.commit([:rename(:d, :e)]) is none {
-    expect apply(edit graph, :rename("d", "e")) fails Refusal.clears_due_cards(_)
+    expect apply(edit graph, :rename("d", "e")) fails Refusal.hides_change("d", "e", _)
     return
   }
 

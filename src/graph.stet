@@ -47,7 +47,8 @@ pub type Refusal =
   | not_a_card(name: Text)
   | same_name(name: Text)
   | name_taken(name: Text)
-  | clears_due_cards(cards: List<Text>)  // Only a new batch is refused for this; see admit.stet.
+  // Only a new batch is refused for this; see admit.stet.
+  | hides_change(name: Text, twin: Text, cards: List<Text>)
 
 // The change at this index is the first that doesn't fit.
 pub data Rejected { index: Size, refusal: Refusal }
@@ -62,8 +63,9 @@ pub fn Refusal.message(self) -> Text {
     :same_name(name) => "{name} can't be renamed to itself"
     :name_taken(name) =>
       "{name} is taken, and only rules with the same text that point to the same things can merge"
-    :clears_due_cards(cards) =>
-      "this merge would take cards off the due list unchecked: {first_few(cards)}"
+    :hides_change(name, twin, cards) =>
+      "this merge would hide a change to {name} from {first_few(cards)}; "
+        + "before it, put `checked CARD` for each such card, or `changed {twin}`"
   }
 }
 

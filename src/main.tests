@@ -220,12 +220,16 @@ test "renames and merges apply in order with the other lines" with scenarios {
   })
 }
 
+fn hidden_from(cards: Str) -> Text {
+  "this merge would hide a change to Burn from {cards}; "
+    + "before it, put `checked CARD` for each such card, or `changed burn`"
+}
+
 test "a merge can't take a card off the due list" with scenarios {
   with_game(() => {
     twin = "rule Burn Lose 2.\nlink Burn damage\ncard ember\nlink ember Burn\nchecked-all"
     expect commit_text("{twin}\nrule Burn Lose 1 life each turn.\nend").exit_code == 0
-    expect commit_text("rename Burn burn\nend")
-      == complaint(1, "line 1: this merge would take cards off the due list unchecked: ember")
+    expect commit_text("rename Burn burn\nend") == complaint(1, "line 1: {hidden_from("ember")}")
     expect run_command("game due") == printed("ember -> Burn\n")
 
     expect commit_text("checked ember\nrename Burn burn\nend") == printed("committed batch 3\n")
@@ -250,16 +254,73 @@ const reworded_twin = """
   end
   """
 
+const more_merges = """
+  changed burn
+  rename Burn burn
+  rule turn
+  rule deck
+  rule win
+  rule draw
+  rule r0 x
+  rule r1 x
+  rule r2 x
+  card c0
+  card c1
+  link turn draw
+  link turn r0
+  link turn r1
+  link turn win
+  link draw deck
+  link r0 deck
+  link r1 deck
+  link r2 deck
+  link deck win
+  link deck c0
+  link deck c1
+  link c0 turn
+  link c1 turn
+  checked c0
+  changed r0
+  checked c0
+  rename r0 r1
+  rename r1 r2
+  end
+  """
+
 test "a merge can't hide a rewrite from a card that has other reasons" with scenarios {
   scenarios.run(main, autostart: false, () => {
     expect run_command("game init") == CommandResult {}
     expect commit_text(reworded_twin) == printed("committed batch 1\n")
-    expect commit_text("rename Burn burn\nend").exit_code == 1
-    expect commit_text("changed salve\nrename Burn burn\nchecked-all\nend").exit_code == 1
+    expect commit_text("rename Burn burn\nend") == complaint(1, "line 1: {hidden_from("salve")}")
+    expect commit_text("changed salve\nrename Burn burn\nchecked-all\nend")
+      == complaint(1, "line 2: {hidden_from("salve")}")
     expect run_command("game due salve") == printed("salve -> Burn\nsalve -> heal -> life\n")
 
-    expect commit_text("changed burn\nrename Burn burn\nend") == printed("committed batch 2\n")
-    expect run_command("game due") == printed("fireball -> burn\nsalve -> burn\n")
+    expect commit_text(more_merges) == printed("committed batch 2\n")
+    expect run_command("game due") == printed("c1\nfireball -> burn\nsalve -> burn\n")
+    expect run_command("game paths turn win --max 5")
+      == printed("turn -> draw -> deck -> win\nturn -> r2 -> deck -> win\nturn -> win\n")
+  })
+}
+
+test "a store that already has a merge which hid a change still opens" with scenarios {
+  scenarios.run(main, autostart: false, () => {
+    // Its batch ends with `checked a`, `changed B`, `changed a` and `rename B b`.
+    write_file(
+      "game/head",
+      from_hex("576921863150613a85360487ab70ce0fddfcfa001fa95f472a2e40dd790001183c"),
+    )
+    write_file(
+      "game/log.0",
+      from_hex(
+        "8163ec68c39cf04161c078d140c39cf04162c0fdbc40c39cf04142c0fdbc40c2b20b41614142c1d7"
+          + "6f4161c1b2ae4142c1b2ae4161c2213641424162"
+      ),
+    )
+    expect run_command("game due a") == printed("a\n")
+    expect commit_text("end") == printed("committed batch 2\n")
+    expect run_command("game export --checks")
+      == printed("card a\nrule b\nlink a b\nchecked a\nchanged a\nend\n")
   })
 }
 
@@ -561,6 +622,7 @@ const rework = """
   rename damage harm
   rule Freeze Skip a turn.
   link burn Freeze
+  changed freeze
   rename Freeze freeze
   end
   """

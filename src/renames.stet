@@ -2,7 +2,7 @@
 import ./due { is_due, is_reason }
 import ./graph { Change, Graph }
 import ./reach { Steps, leads_to, reaches }
-import ./stays_due { checks_or_deletes }
+import ./stays_due { checks_or_deletes, hides_nothing }
 
 // After a rename to a free name, each card has just the reasons that it had, by their new names.
 pub proof fn same_reasons(
@@ -24,39 +24,32 @@ pub proof fn same_reasons(
   still_reaches(after, back, before, change.name_after(card), change.name_after(name))
 }
 
-// The change merges away one of the card's reasons, and nothing close by is sure to be another.
-pub spec fn is_at_risk(graph: Graph, change: Change, card: Str) -> Bool {
-  change is :rename(name, twin)
-    and is_reason(graph, card, name)
-    and graph.has_seen(card, card)
-    and graph.has_seen(card, twin)
-    and any source: Text { graph.refers(source, name) and graph.has_seen(card, source) }
+// The change merges one of the card's reasons into a rule that the card has seen.
+pub spec fn is_hidden_from(graph: Graph, change: Change, card: Str) -> Bool {
+  change is :rename(name, twin) and is_reason(graph, card, name) and graph.has_seen(card, twin)
 }
 
-pub proof fn stays_due_unless_at_risk(before: Graph, change: Change, after: Graph, card: Text) {
-  require before.accepts(change), after.follows(before, change), is_due(before, card)
-  require not checks_or_deletes(change, card), not is_at_risk(before, change, card)
-  claim is_due(after, change.name_after(card))
+// That's the one way for a change to hide anything.
+pub proof fn only_merges_hide(before: Graph, change: Change, after: Graph) {
+  require before.accepts(change), after.follows(before, change)
+  claim hides_nothing(before, change, after)
+    == every card: Text { not is_hidden_from(before, change, card) }
 
-  if change is :rename(name, new_name) {
-    prove every other: Text {
-      if is_reason(before, card, other) and (other != name or not before.has_seen(card, new_name)) {
+  if change is :rename(name, _) {
+    prove every card: Text, other: Text {
+      if is_reason(before, card, other) {
         is_reason(after, change.name_after(card), change.name_after(other))
+          == not (other == name and is_hidden_from(before, change, card))
       }
     } by {
       still_reaches(before, change, after, card, other)
     }
-
-    reach.reaches_itself(before, card)
-    prove every steps: Steps {
-      if leads_to(before, card, name, steps.count) {
-        card == name or reaches_a_source(before, card, name)
-      }
-    } by {
-      passes_a_source(before, card, name, steps.count)
-    }
   } else {
-    stays_due.until_checked(before, change, after, card)
+    prove every card: Text {
+      if is_due(before, card) and not checks_or_deletes(change, card) { is_due(after, card) }
+    } by {
+      stays_due.until_checked(before, change, after, card)
+    }
   }
 }
 
@@ -96,32 +89,6 @@ proof fn still_leads(before: Graph, change: Change, after: Graph, from: Text, to
       }
     } by {
       still_leads(before, change, after, next, to, most - 1)
-    }
-  }
-}
-
-spec fn reaches_a_source(graph: Graph, from: Str, name: Str) -> Bool {
-  any source: Text {
-    source != name and graph.refers(source, name) and reaches(graph, from, source)
-  }
-}
-
-proof fn passes_a_source(graph: Graph, from: Text, name: Text, most: Int) {
-  claim if leads_to(graph, from, name, most) { from == name or reaches_a_source(graph, from, name) }
-  decreases most
-
-  if most > 0 and from != name {
-    prove every next: Text {
-      if graph.refers(from, next) and leads_to(graph, next, name, most - 1) {
-        reaches_a_source(graph, from, name)
-      }
-    } by {
-      passes_a_source(graph, next, name, most - 1)
-      prove every source: Text {
-        if reaches(graph, next, source) { reaches(graph, from, source) }
-      } by {
-        reach.reaches_through(graph, from, next, source)
-      }
     }
   }
 }

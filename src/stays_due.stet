@@ -27,27 +27,32 @@ pub spec fn keeps_reasons(before: Graph, change: Change, after: Graph) -> Bool {
   }
 }
 
-// After the earlier changes, this one takes a card off the list unchecked.
-pub spec fn clears_a_card(earlier: [Change], change: Change) -> Bool {
+pub spec fn hides_nothing(before: Graph, change: Change, after: Graph) -> Bool {
+  keeps_due(before, change, after) and keeps_reasons(before, change, after)
+}
+
+// After the earlier changes, this one takes a card off the list unchecked, or is a rename that
+// takes away one of its reasons.
+pub spec fn hides_a_reason(earlier: [Change], change: Change) -> Bool {
   opaque
   any before: Graph, after: Graph {
     builds(earlier, before)
       and builds(earlier + [change], after)
-      and not keeps_due(before, change, after)
+      and not hides_nothing(before, change, after)
   }
 }
 
-// Any two graphs that the changes build will do, to tell whether they clear a card.
+// Any two graphs that the changes build will do, to tell whether they hide a reason.
 pub proof fn judged_by(earlier: [Change], change: Change, before: Graph, after: Graph) {
   require builds(earlier, before), builds(earlier + [change], after)
-  claim clears_a_card(earlier, change) == not keeps_due(before, change, after)
+  claim hides_a_reason(earlier, change) == not hides_nothing(before, change, after)
 
   prove every first: Graph, second: Graph {
     if builds(earlier, first) and builds(earlier + [change], second) {
-      keeps_due(first, change, second) == keeps_due(before, change, after)
+      hides_nothing(first, change, second) == hides_nothing(before, change, after)
     }
   } by {
-    // The two pairs agree on what's due, both before the change and after it.
+    // The two pairs agree on what's due and why, both before the change and after it.
     same_are_due(earlier, first, before)
     same_are_due(earlier + [change], second, after)
   }
@@ -56,6 +61,9 @@ pub proof fn judged_by(earlier: [Change], change: Change, before: Graph, after: 
 proof fn same_are_due(changes: [Change], first: Graph, second: Graph) {
   require builds(changes, first), builds(changes, second)
   claim every card: Text { is_due(first, card) == is_due(second, card) }
+  claim every card: Text, name: Text {
+    is_reason(first, card, name) == is_reason(second, card, name)
+  }
 
   prove every card: Text, name: Text {
     is_reason(first, card, name) == is_reason(second, card, name)

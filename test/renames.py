@@ -29,10 +29,10 @@ components = [f"rule {rule}" for rule in ["turn", *rules]] + [f"card {card}" for
 run("init")
 run("commit", batch=components + [f"link {card} {target}" for card, target in links] + ["checked-all"])
 
-# Every card leads to R0, so all of them are searched. They stay due only if `turn` has changed too.
+# Every card leads to R0, so all of them are searched. They keep that reason only if r0 has changed too.
 [refusal] = run("commit", batch=["changed R0", "rename R0 r0"], exit_code=1)
-assert "line 2" in refusal and refusal.endswith(f"and {len(CARDS) - 5} more")
-run("commit", batch=["changed turn", "changed R0", "rename R0 r0"])
+assert "line 2" in refusal and f"and {len(CARDS) - 5} more;" in refusal
+run("commit", batch=["changed r0", "changed R0", "rename R0 r0"])
 
 # These need no search, since every card has seen the rules that go.
 merges = [f"rename {twin} {twin.lower()}" for twin in twins[1:]]
