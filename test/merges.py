@@ -1,0 +1,51 @@
+#!/usr/bin/env python3
+"""Checks that a long batch of renames or merges costs about as much as opening its store."""
+import itertools
+import os
+import resource
+import subprocess
+
+PROGRAM = os.environ["PROGRAM"]
+CARDS = [f"c{n}" for n in range(100_000)]
+stores = (f"game{n}" for n in itertools.count())
+
+
+def run(*arguments, batch=None, seconds=None):
+    """Returns what the command prints, and its CPU time, which a busy machine changes little."""
+    text = None if batch is None else "\n".join(batch + ["end"])
+    limit = None if seconds is None else lambda: resource.setrlimit(resource.RLIMIT_CPU, (seconds, seconds))
+    before = sum(os.times()[2:4])
+    done = subprocess.run([PROGRAM, *arguments], input=text, preexec_fn=limit, capture_output=True, text=True)
+    used = sum(os.times()[2:4]) - before
+    assert done.returncode == 0, f"{arguments} exits with {done.returncode} after {used:.1f} s: {done.stderr}"
+    return done.stdout.splitlines(), used
+
+
+def check(title, setup, batch, rule, sources):
+    """Checks that the batch is quick, now and when it's replayed, and leaves just these pointing to the rule."""
+    store = next(stores)
+    run(store, "init")
+    _, building = run(store, "commit", batch=setup)
+
+    # The batch needs less time than the setup. Work on every card at every line takes 100 times as long.
+    seconds = 2 + round(5 * building)
+    print(f"{title}: ", end="", flush=True)
+    _, committing = run(store, "commit", batch=batch, seconds=seconds)
+    lines, replaying = run(store, "neighbors", rule, seconds=seconds)
+    print(f"{building:.2f} s to build, {committing:.2f} s to commit, {replaying:.2f} s to open")
+    assert [line.split()[2] for line in lines if line.startswith("<-")] == sorted(sources)
+
+
+def renames(pairs):
+    return [f"rename {name} {new_name}" for name, new_name in pairs]
+
+
+def along(names):
+    return list(zip(names, names[1:]))
+
+
+# The cards share 2,000 copies of a rule.
+COPIES = [f"r{n}" for n in range(2_000)]
+shared = [f"rule {rule} x" for rule in COPIES]
+shared += [line for card, rule in zip(CARDS, itertools.cycle(COPIES)) for line in [f"card {card}", f"link {card} {rule}"]]
+check("each into the next", shared, renames(along(COPIES)), COPIES[-1], CARDS)
