@@ -2,11 +2,13 @@
 """Checks that a long batch of renames or merges costs about as much as opening its store."""
 import itertools
 import os
+import random
 import resource
 import subprocess
 
 PROGRAM = os.environ["PROGRAM"]
 CARDS = [f"c{n}" for n in range(100_000)]
+rng = random.Random(1)
 stores = (f"game{n}" for n in itertools.count())
 
 
@@ -36,6 +38,11 @@ def check(title, setup, batch, rule, sources):
     assert [line.split()[2] for line in lines if line.startswith("<-")] == sorted(sources)
 
 
+def cards_on(rules):
+    """Adds the cards, which point to these rules in turn."""
+    return [line for card, rule in zip(CARDS, itertools.cycle(rules)) for line in [f"card {card}", f"link {card} {rule}"]]
+
+
 def renames(pairs):
     return [f"rename {name} {new_name}" for name, new_name in pairs]
 
@@ -46,6 +53,26 @@ def along(names):
 
 # The cards share 2,000 copies of a rule.
 COPIES = [f"r{n}" for n in range(2_000)]
-shared = [f"rule {rule} x" for rule in COPIES]
-shared += [line for card, rule in zip(CARDS, itertools.cycle(COPIES)) for line in [f"card {card}", f"link {card} {rule}"]]
+shared = [f"rule {rule} x" for rule in COPIES] + cards_on(COPIES)
 check("each into the next", shared, renames(along(COPIES)), COPIES[-1], CARDS)
+
+# Any order of merges and renames is as quick, however many cards have gathered on the rule that goes.
+for share in [0, 0.5, 1]:
+    rule, *others = rng.sample(COPIES, len(COPIES))
+    pairs = []
+    for other in others:
+        if rng.random() < share:
+            pairs.append((rule, other))
+            rule = other
+        else:
+            pairs.append((other, rule))
+        if rng.random() < 0.5:
+            pairs.append((rule, f"{other}b"))
+            rule = f"{other}b"
+
+    setup = shared + rng.choice([[], ["checked-all"]])
+    check(f"{share:.0%} into the smaller rule", setup, renames(pairs), rule, CARDS)
+
+# So is renaming a component that points to every card.
+deck = ["rule r0"] + [line for card in CARDS for line in [f"card {card}", f"link r0 {card}"]]
+check("a deck, again and again", deck, renames(along(COPIES)), CARDS[0], COPIES[-1:])
