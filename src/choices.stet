@@ -78,22 +78,21 @@ fn Chooser.exits_of(edit self, graph: Graph, goal: Goal, from: Text, left: Int) 
   proved require goal.is_right_for(graph) and @is_right_for(graph, goal)
   claim @is_right_for(graph, goal) and are_exits(graph, goal, from, left, result)
 
-  targets = graph.components[from].outgoing
-  if targets.size <= hub_size { return in_reverse_order(targets) }
+  if graph.components[from].outgoing.size <= hub_size { return targets_in_reverse(graph, from) }
   if @exits.get((from, left)) is some(known) { return known }
 
   var hub = Trail.new()
   hub.push(from, goal.distances[from])
-  found = goal.sift(graph, hub, left, in_reverse_order(targets), edit @dead)
+  found = goal.sift(graph, hub, left, targets_in_reverse(graph, from), edit @dead)
   @exits[(from, left)] = found
   found
 }
 
-fn in_reverse_order(names: Set<Text>) -> List<Text> {
+fn targets_in_reverse(graph: Graph, from: Str) -> List<Text> {
   claim has_no_repeats(result)
-  claim every name: Text { result.has(name) == names.has(name) }
+  claim every name: Text { result.has(name) == graph.refers(from, name) }
 
-  var ordered = names.keys()
+  var ordered = graph.targets(from)
   ordered.sort_with((a, b) => a > b)
   ordered
 }

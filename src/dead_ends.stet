@@ -41,23 +41,21 @@ pub fn walls_around(graph: Graph, trail: Trail, dead: DeadEnds, seen: Map<Text, 
       }
     }
 
-    add_walls(edit walls, trail, dead, graph.components[name].outgoing, left - 1)
+    add_walls(edit walls, trail, dead, graph.targets(name), left - 1)
   }
 
   walls
 }
 
-fn add_walls(edit walls: Set<Text>, trail: Trail, dead: DeadEnds, names: Set<Text>, left: Int) {
+fn add_walls(edit walls: Set<Text>, trail: Trail, dead: DeadEnds, names: [Text], left: Int) {
   proved require is_on(trail, walls)
   claim is_on(trail, walls) and walls.has_all(old walls)
   claim every name: Text {
     if names.has(name) { has_walls(walls, trail, dead, name, left) }
   }
 
-  for name in names {
-    invariant every done: Text {
-      if names.has(done) and not _rest.has(done) { has_walls(walls, trail, dead, done, left) }
-    }
+  for done, name in names {
+    invariant every i in 0..done { has_walls(walls, trail, dead, names[i], left) }
 
     if trail.has(name) {
       walls.add(name)

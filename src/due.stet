@@ -131,7 +131,7 @@ fn spread(graph: Graph, name: Text, edit newest: Map<Text, Time>, edit waiting: 
   }
 
   time = newest[name]
-  sources = sources_of(graph, name)
+  sources = graph.sources(name)
   for done, source in sources {
     invariant are_real(graph, newest) and newest[name] == time
     invariant every i in 0..done { newest[sources[i]] >= time }
@@ -141,16 +141,6 @@ fn spread(graph: Graph, name: Text, edit newest: Map<Text, Time>, edit waiting: 
     newest[source] = time
     waiting.push(source)
   }
-}
-
-fn sources_of(graph: Graph, name: Str) -> List<Text> {
-  require graph.has(name)
-  claim every source in result { graph.has(source) and graph.refers(source, name) }
-  claim every source: Text {
-    if graph.refers(source, name) { result.has(source) }
-  }
-
-  graph.components[name].incoming.keys()
 }
 
 fn oldest_first(graph: Graph) -> List<Text> {

@@ -1,5 +1,5 @@
 // Graphs for the tests of queries, and a slow and obvious way to find their paths.
-import ./graph { Component, Graph }
+import ./graph { Graph, Kind }
 
 // With so few names, generated references often make cycles.
 pub type Name = a | b | c | d | e | f
@@ -39,13 +39,20 @@ pub fn model_paths(
     .sorted()
 }
 
-// All that a graph has of its components, but for their Times.
-pub fn prototype_of(graph: Graph) -> Map<Text, Component> {
+pub data Part { kind: Kind, text: Text, targets: List<Text>, sources: List<Text> }
+
+// All that a graph has of its components, but for their Ids and Times.
+pub fn prototype_of(graph: Graph) -> Map<Text, Part> {
   Map.of_pairs(
     graph.components.map(
       (name, component) => (
         copy name,
-        Component { ..component, added_at: 0, changed_at: 0, checked_at: 0 },
+        Part {
+          kind: component.kind,
+          text: component.text,
+          targets: graph.targets(name).sorted(),
+          sources: graph.sources(name).sorted(),
+        },
       )
     )
   )

@@ -174,14 +174,23 @@ fn Goal.finds_way_out(
     }
   }
 
-  for target in graph.components[name].outgoing {
+  ids = graph.components[name].outgoing
+  for id in ids {
     invariant not seen.has(@to)
     invariant every other: Text {
       if (old next).has(other) { next.has(other) }
     }
 
     invariant only_adds(old seen, seen, left, next)
+    invariant every done: Text {
+      if graph.refers(name, done)
+          and not _rest.has(graph.components[done].id)
+          and @is_open(trail, dead, done, left) {
+        seen.has(done)
+      }
+    }
 
+    target = graph.names[id]
     if not @admits(trail, dead, target, left) or seen.has(target) { continue }
     if not trail.may_block(@distances[target]) { return true }
     seen[target] = left

@@ -10,14 +10,18 @@ pub type Time = Int where it >= 0
 
 pub const never_checked = 0  // This is before any component was added.
 
+// References hold Ids and not names, so a rename needn't touch them. Like Times, they aren't saved.
+pub type Id = Size
+
 pub data Component {
+  id: Id,
   kind: Kind,
   text: Text,
   added_at: Time,
   changed_at: Time,
   checked_at: Time = never_checked,  // by its own name; see `Graph.last_check`
-  outgoing: Set<Text> = Set(),       // what it points to
-  incoming: Set<Text> = Set(),       // what points to it
+  outgoing: Set<Id> = Set(),         // what it points to
+  incoming: Set<Id> = Set(),         // what points to it
 }
 
 pub type Change =
@@ -77,12 +81,16 @@ fn first_few(names: [Text]) -> Text {
 
 pub type Graph {
   pub readonly components: Map<Text, Component> = Map(),
+  pub readonly names: List<Text> = [],  // by Id, including those that are no longer in use
   now: Time = 0,
   // This is kept once, and not on each card, since every command replays every `checked-all`.
   all_checked_at: Time = never_checked,
 }
+  claim every name: Text {
+    if @components.has(name) { @names.get(@components[name].id) == name }
+  }
   // Every reference is listed at both ends, and both of those components exist.
-  claim is_paired(@components)
+  claim is_paired(@components) and has_no_loose_ends(@components, @names)
   claim @all_checked_at <= @now and every name: Text {
     if @components.has(name) { @components[name].is_as_of(@now) }
   }
@@ -93,8 +101,19 @@ spec fn Component.is_as_of(self, now: Int) -> Bool {
 
 spec fn is_paired(components: Map<Text, Component>) -> Bool {
   every from: Text, to: Text {
-    (components.has(from) and components[from].outgoing.has(to))
-      == (components.has(to) and components[to].incoming.has(from))
+    if components.has(from) and components.has(to) {
+      components[from].outgoing.has(components[to].id)
+        == components[to].incoming.has(components[from].id)
+    }
+  }
+}
+
+spec fn has_no_loose_ends(components: Map<Text, Component>, names: [Text]) -> Bool {
+  every name: Text, id: Id {
+    if components.has(name)
+        and (components[name].outgoing.has(id) or components[name].incoming.has(id)) {
+      id < names.size and components.has(names[id]) and components[names[id]].id == id
+    }
   }
 }
 
@@ -133,7 +152,26 @@ pub fn Graph.has_seen(self, card: Str, name: Str) -> Bool {
 }
 
 pub fn Graph.refers(self, from: Str, to: Str) -> Bool {
-  @components.get(from) is some(source) and source.outgoing.has(to)
+  @has(from) and @has(to) and @components[from].outgoing.has(@components[to].id)
+}
+
+// What a component points to, in no particular order.
+pub fn Graph.targets(self, name: Str) -> List<Text> {
+  require @has(name)
+  claim every target: Text { result.has(target) == @refers(name, target) }
+  claim every later in 0..result.size {
+    every earlier in 0..later { result[earlier] != result[later] }
+  }
+
+  @components[name].outgoing.map(id => copy @names[id])
+}
+
+// What points to a component, in no particular order.
+pub fn Graph.sources(self, name: Str) -> List<Text> {
+  require @has(name)
+  claim every source: Text { result.has(source) == @refers(source, name) }
+
+  @components[name].incoming.map(id => copy @names[id])
 }
 
 // A component's kind and text, or none if there's no such component.
@@ -323,38 +361,36 @@ fn Graph.put(edit self, name: Str, kind: Kind, text: Str) {
     component.note_change(edit @now)
   } else {
     @now += 1
-    @components[name] = Component { kind, text, added_at: @now, changed_at: @now }
+    @components[name] = Component { id: @names.size, kind, text, added_at: @now, changed_at: @now }
+    @names.push(name)
   }
 }
 
 // A component's own references go with it. Those from other components have to be unlinked first,
 // so that no card loses a rule without the designer seeing it.
 fn Graph.delete(edit self, name: Str) {
-  component = @component(name)
-  sources = component.incoming.keys().filter(source => source != name)
+  claim fails == not (old self).accepts(:delete(name))
+  claim if fails { identical(self, old self) }
+  claim if succeeds {
+    @follows(old self, :delete(name)) and @keeps_times(old self, :delete(name))
+  }
+
+  if not @has(name) { fail Refusal.unknown(name) }
+  sources = @sources(name).filter(source => source != name)
   if not sources.is_empty() {
     prove sources[0] != name and @refers(sources[0], name)
     fail Refusal.still_referenced(name, sources.sorted())
   }
 
-  targets = component.outgoing.keys()
+  targets = @targets(name)
   for done, target in targets {
-    invariant differ_only_in_references(old @components, @components)
+    invariant @differs_only_in_references(old self)
     invariant every from: Text, to: Text {
-      if @components.has(from) {
-        @components[from].outgoing.has(to) == (old @components)[from].outgoing.has(to)
-      }
+      @refers(from, to)
+        == ((old self).refers(from, to) and not (from == name and targets[..done].has(to)))
     }
 
-    invariant every from: Text, to: Text {
-      if @components.has(to) {
-        @components[to].incoming.has(from)
-          == ((old @components)[to].incoming.has(from)
-            and not (from == name and targets[..done].has(to)))
-      }
-    }
-
-    @components[target].incoming.swap_remove(name)
+    @detach(name, target)
   }
 
   @components.swap_remove(name)
@@ -363,20 +399,45 @@ fn Graph.delete(edit self, name: Str) {
 fn Graph.link(edit self, from: Str, to: Str) {
   if not @has(from) { fail Refusal.unknown(from) }
   if not @has(to) { fail Refusal.unknown(to) }
-  edit source = @components[from]
-  if not source.outgoing.add(to) { return }
-  source.note_change(edit @now)
-  @components[to].incoming.add(from)
+  if @attach(from, to) { @components[from].note_change(edit @now) }
 }
 
 fn Graph.unlink(edit self, from: Str, to: Str) {
   if not @has(from) { fail Refusal.unknown(from) }
   if not @has(to) { fail Refusal.unknown(to) }
   if not @refers(from, to) { fail Refusal.not_linked(from, to) }
+  @detach(from, to)
+  @components[from].note_change(edit @now)
+}
+
+// Lists a reference at both of its ends. Returns whether it's new.
+fn Graph.attach(edit self, from: Str, to: Str) -> Bool {
+  require @has(from), @has(to)
+  claim result == not (old self).refers(from, to)
+  claim @differs_only_in_references(old self)
+  claim every source: Text, target: Text {
+    @refers(source, target) == (old self).refers_after(:link(from, to), source, target)
+  }
+
+  target_id = @components[to].id
   edit source = @components[from]
-  source.outgoing.swap_remove(to)
-  source.note_change(edit @now)
-  @components[to].incoming.swap_remove(from)
+  source_id = source.id
+  source.outgoing.add(target_id)
+  @components[to].incoming.add(source_id)
+}
+
+fn Graph.detach(edit self, from: Str, to: Str) {
+  require @has(from), @has(to)
+  claim @differs_only_in_references(old self)
+  claim every source: Text, target: Text {
+    @refers(source, target) == (old self).refers_after(:unlink(from, to), source, target)
+  }
+
+  target_id = @components[to].id
+  edit source = @components[from]
+  source_id = source.id
+  source.outgoing.swap_remove(target_id)
+  @components[to].incoming.swap_remove(source_id)
 }
 
 fn Graph.check(edit self, card: Str) {
@@ -393,109 +454,111 @@ fn Graph.mark_changed(edit self, name: Str) {
 fn Graph.rename(edit self, name: Str, new_name: Str) {
   claim fails == not (old self).accepts(:rename(name, new_name))
   claim if fails { identical(self, old self) }
+  claim if succeeds { @keeps_times(old self, :rename(name, new_name)) }
   claim if succeeds { @follows(old self, :rename(name, new_name)) }
 
-  component = @component(name)
+  if not @has(name) { fail Refusal.unknown(name) }
   if name == new_name { fail Refusal.same_name(name) }
-  if @components.get(new_name) is some(other) and not component.can_merge_with(other) {
-    fail Refusal.name_taken(new_name)
+  if not @has(new_name) { return @respell(name, new_name) }
+  if not @can_merge(name, new_name) { fail Refusal.name_taken(new_name) }
+
+  // It's always the fewer references that move, so no row of merges can keep moving the same ones.
+  if @components[name].incoming.size > @components[new_name].incoming.size {
+    @trade_sources(name, new_name)
   }
 
-  // The component moves last, since it may be among its own targets and sources.
-  targets = component.outgoing.keys()
-  sources = component.incoming.keys()
-  for done, target in targets {
-    invariant differ_only_in_references(old @components, @components)
-    invariant is_respelled(old @components, @components, targets[..done], [], name, new_name)
+  @merge(name, new_name)
+}
 
-    respell(edit @components[target].incoming, name, new_name)
+// Whatever pointed to one twin points to the other. They trade Ids, so no source has to be visited.
+fn Graph.trade_sources(edit self, name: Str, twin: Str) {
+  proved require @are_twins(name, twin)
+  claim @differs_only_in_references(old self)
+  claim every from: Text, to: Text {
+    @refers(from, to)
+      == (old self).refers(from, if to == name { twin } else if to == twin { name } else { to })
   }
 
+  @names.swap(@components[name].id, @components[twin].id)
+  @components.edit_two(name, twin, (edit first, edit second) => {
+    swap(edit first.id, edit second.id)
+    swap(edit first.incoming, edit second.incoming)
+  })
+}
+
+fn Graph.respell(edit self, name: Str, new_name: Str) {
+  require @has(name), not @has(new_name)
+  claim @follows(old self, :rename(name, new_name))
+  claim @keeps_times(old self, :rename(name, new_name))
+
+  moved = @components.swap_remove(name) else panic("the caller found it")
+  @names[moved.id] = new_name
+  @components[new_name] = moved
+}
+
+// Moves each reference to a rule over to its twin, and deletes the rule.
+fn Graph.merge(edit self, name: Str, twin: Str) {
+  proved require @are_twins(name, twin)
+  claim @follows(old self, :rename(name, twin)) and @keeps_times(old self, :rename(name, twin))
+
+  sources = @sources(name)
   for done, source in sources {
-    invariant differ_only_in_references(old @components, @components)
-    invariant is_respelled(old @components, @components, targets, sources[..done], name, new_name)
-
-    respell(edit @components[source].outgoing, name, new_name)
-  }
-
-  moved = @components.swap_remove(name) else panic("it was found above")
-  if edit @components.get(new_name) is some(twin) {
-    twin.incoming.add_all(moved.incoming)
-  } else {
-    @components[new_name] = moved
-  }
-
-  prove every from: Text, to: Text {
-    (@components.has(from) and @components[from].outgoing.has(to))
-      == (old self).refers_after(:rename(name, new_name), from, to)
-  }
-
-  prove every from: Text, to: Text {
-    (@components.has(to) and @components[to].incoming.has(from))
-      == (old self).refers_after(:rename(name, new_name), from, to)
-  }
-}
-
-fn Component.can_merge_with(self, other: Component) -> Bool {
-  claim result
-    == (@kind is :rule
-      and other.kind is :rule
-      and @text == other.text
-      and every target: Text { @outgoing.has(target) == other.outgoing.has(target) })
-
-  @kind is :rule and other.kind is :rule and @text == other.text and @outgoing == other.outgoing
-}
-
-fn respell(edit names: Set<Text>, name: Str, new_name: Str) {
-  names.swap_remove(name)
-  names.add(new_name)
-}
-
-spec fn differ_only_in_references(
-  before: Map<Text, Component>,
-  after: Map<Text, Component>,
-) -> Bool {
-  every name: Text {
-    after.has(name) == before.has(name)
-      and if after.has(name) {
-        after[name].kind == before[name].kind
-          and after[name].text == before[name].text
-          and after[name].added_at == before[name].added_at
-          and after[name].changed_at == before[name].changed_at
-          and after[name].checked_at == before[name].checked_at
-      }
-  }
-}
-
-// The new name stands for the old one in just these targets' and these sources' lists.
-spec fn is_respelled(
-  before: Map<Text, Component>,
-  after: Map<Text, Component>,
-  targets: [Text],
-  sources: [Text],
-  name: Str,
-  new_name: Str,
-) -> Bool {
-  (every from: Text, to: Text {
-    if before.has(to) and after.has(to) {
-      after[to].incoming.has(from)
-        == if targets.has(to) and (from == name or from == new_name) {
-          from == new_name
+    invariant @differs_only_in_references(old self)
+    invariant every from: Text, to: Text {
+      @refers(from, to)
+        == if sources[..done].has(from) and (to == name or to == twin) {
+          to == twin
         } else {
-          before[to].incoming.has(from)
+          (old self).refers(from, to)
         }
     }
-  })
-    and every from: Text, to: Text {
-      if before.has(from) and after.has(from) {
-        after[from].outgoing.has(to)
-          == if sources.has(from) and (to == name or to == new_name) {
-            to == new_name
-          } else {
-            before[from].outgoing.has(to)
-          }
-      }
+
+    @detach(source, name)
+    _ = @attach(source, twin)
+  }
+
+  @delete(name) catch _ { panic("nothing points to it now") }
+}
+
+fn Graph.can_merge(self, name: Str, twin: Str) -> Bool {
+  require @has(name), @has(twin), name != twin
+  claim result == @are_twins(name, twin)
+
+  first = @components[name]
+  second = @components[twin]
+  prove every id: Id {
+    if first.outgoing.has(id) != second.outgoing.has(id) {
+      id < @names.size and @refers(name, @names[id]) != @refers(twin, @names[id])
     }
+  }
+
+  first.kind is :rule
+    and second.kind is :rule
+    and first.text == second.text
+    and first.outgoing == second.outgoing
+}
+
+// Each component has the Times that it had, even if it had another name.
+spec fn Graph.keeps_times(self, before: Graph, change: Change) -> Bool {
+  @now == before.now and @all_checked_at == before.all_checked_at and every name: Text {
+    if @has(name) {
+      earlier = if before.has(name) { name } else { change.name_before(name) }
+      before.has(earlier) and @components[name].has_times_of(before.components[earlier])
+    }
+  }
+}
+
+spec fn Component.has_times_of(self, other: Component) -> Bool {
+  @added_at == other.added_at
+    and @changed_at == other.changed_at
+    and @checked_at == other.checked_at
+}
+
+spec fn Graph.differs_only_in_references(self, before: Graph) -> Bool {
+  @now == before.now and @all_checked_at == before.all_checked_at and every name: Text {
+    @entry(name) == before.entry(name)
+      and if @has(name) { @components[name].has_times_of(before.components[name]) }
+  }
 }
 
 // Returns changes that build this graph from an empty one, in order of their names. They check
@@ -527,7 +590,7 @@ pub fn Graph.as_changes(self) -> List<Change> {
       refers_in(changes, source, target) == (names[..done].has(source) and @refers(source, target))
     }
 
-    targets = @components[from].outgoing.keys().sorted()
+    targets = @targets(from).sorted()
     for linked, to in targets {
       invariant every change in changes { change is :put(_, _, _) | :link(_, _) }
       invariant all_fit(changes) and every name: Text { entry_in(changes, name) == @entry(name) }

@@ -1,4 +1,4 @@
-import ./examples { prototype_of }
+import ./examples { Part, prototype_of }
 
 fn graph_of(changes: [Change]) -> Graph {
   var graph = Graph.new()
@@ -13,8 +13,8 @@ fn fireball_and_burn() -> Graph {
 test "a reference is listed at both ends, once" {
   var graph = fireball_and_burn()
   graph.apply(:link("fireball", "burn"))
-  expect graph.components["fireball"].outgoing.keys() == ["burn"]
-  expect graph.components["burn"].incoming.keys() == ["fireball"]
+  expect graph.targets("fireball") == ["burn"]
+  expect graph.sources("burn") == ["fireball"]
   expect graph.refers("fireball", "burn") and not graph.refers("burn", "fireball")
 }
 
@@ -22,7 +22,7 @@ test "rewriting a component keeps its references" {
   var graph = fireball_and_burn()
   graph.apply(:put("burn", :rule, "Lose 1 life a turn."))
   expect graph.components["burn"].text == "Lose 1 life a turn."
-  expect graph.components["burn"].incoming.keys() == ["fireball"]
+  expect graph.sources("burn") == ["fireball"]
 }
 
 test "each refusal says what's wrong" {
@@ -48,11 +48,10 @@ test "a deleted component takes its own references with it, even one to itself" 
   var graph = fireball_and_burn()
   graph.apply(:link("fireball", "fireball"))
   graph.apply(:delete("fireball"))
-  expect graph.components["burn"].incoming.is_empty()
+  expect graph.sources("burn").is_empty()
 
   graph.apply(:put("fireball", :card, ""))
-  expect prototype_of(graph)["fireball"]
-    == Component { kind: :card, text: "", added_at: 0, changed_at: 0 }
+  expect prototype_of(graph)["fireball"] == Part { kind: :card, text: "", targets: [], sources: [] }
 }
 
 // Checks fireball, applies the changes, and returns the components that it then hasn't seen.
@@ -133,6 +132,15 @@ test "a merge leaves one reference from whatever pointed to either rule, even th
   var expected = fireball_and_burn()
   expected.apply(:link("burn", "burn"))
   expect prototype_of(graph) == prototype_of(expected)
+}
+
+test "after a merge it's the changes to the rule that stays that count, whichever had more sources" {
+  source: List<Change> = [:put("ice", :card, ""), :link("ice", "Burn"), :link("fireball", "Burn")]
+  (name, twin) = each(("Burn", "burn"), ("burn", "Burn"))
+  changed = each(name, twin)
+  graph = with_twin(source + [:checked_all, :changed(changed), :rename(name, twin)])
+  expect graph.sources(twin).sorted() == ["fireball", "ice"]
+  expect graph.has_seen("ice", twin) == (changed == name)
 }
 
 fn can_merge_after(changes: [Change], first: Str = "burn") -> Bool {

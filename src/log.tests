@@ -8,15 +8,15 @@ fn head_of_both() -> Head { Head {}.with_record(first()).with_record(second()) }
 
 test "recovery builds both halves of a committed reference" {
   recovered = recover(head_of_both(), first() + second())
-  expect recovered.components["fireball"].outgoing.keys() == ["burn"]
-  expect recovered.components["burn"].incoming.keys() == ["fireball"]
+  expect recovered.targets("fireball") == ["burn"]
+  expect recovered.sources("burn") == ["fireball"]
 }
 
 test "a batch past the head leaves no trace, however much of it was written" {
   written = second()[..each(0..=second().size)]
   recovered = recover(Head {}.with_record(first()), first() + written)
   expect recovered.components.keys() == ["fireball"]
-  expect recovered.components["fireball"].outgoing.is_empty()
+  expect recovered.targets("fireball").is_empty()
 }
 
 test "a log that has lost committed bytes is damaged" {

@@ -90,7 +90,7 @@ fn Nearest.include_all_from(edit self, start: Id) {
   var stack: List<Id> = [start]
   while stack.pop() is some(id) {
     if replace(edit @is_included[id], true) { continue }
-    for name in @graph.components[@names[id]].outgoing {
+    for name in @graph.targets(@names[id]) {
       next = @ids[name]
       @sources[next].push(id)
       if @ways[next] != no_way { @offer(id, Way { distance: @ways[next].distance + 1, next }) }

@@ -132,7 +132,7 @@ pub fn distances_to(graph: Graph, target: Str, limit: Length) -> Map<Text, Lengt
       }
 
       spec earlier = distances
-      for source in graph.components[name].incoming {
+      for source in graph.sources(name) {
         invariant only_adds(before, distances, distance, next)
         invariant every other in next {
           graph.has(other) and leads_to(graph, other, target, distance)
@@ -177,8 +177,7 @@ pub fn all_leading_to(graph: Graph, target: Str) -> Set<Text> {
     spec before = waiting
     name = waiting.pop() else break
     prove every other in before { other == name or waiting.has(other) }
-    sources = graph.components[name].incoming.keys()
-    prove every source: Text { sources.has(source) == graph.refers(source, name) }
+    sources = graph.sources(name)
     for done, source in sources {
       invariant every i in 0..done { found.has(sources[i]) }
       invariant every other in waiting { found.has(other) }

@@ -23,7 +23,7 @@ fn visits_from(graph: Graph, card: Str, limit: Length?) -> List<Visit> {
   found.add(card)
   while at < visits.size and visits[at].distance != limit {
     distance = visits[at].distance + 1
-    for name in graph.components[visits[at].name].outgoing.keys().sorted() {
+    for name in graph.targets(visits[at].name).sorted() {
       if found.add(name) { visits.push(Visit { name, distance, from: at }) }
     }
 

@@ -15,7 +15,7 @@ pub fn status(contents: store.Contents) -> Text {
 pub fn neighbors(graph: Graph, name: Str) -> Text {
   component = graph.component(name)
   var text = "{batch.line_of(:put(name, component.kind, component.text))}\n"
-  for (arrow, others) in [("->", component.outgoing.keys()), ("<-", component.incoming.keys())] {
+  for (arrow, others) in [("->", graph.targets(name)), ("<-", graph.sources(name))] {
     for other in others.sorted() {
       text.add("{arrow} {graph.components[other].kind.name} {other}\n")
     }
