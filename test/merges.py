@@ -76,3 +76,19 @@ for share in [0, 0.5, 1]:
 # So is renaming a component that points to every card.
 deck = ["rule r0"] + [line for card in CARDS for line in [f"card {card}", f"link r0 {card}"]]
 check("a deck, again and again", deck, renames(along(COPIES)), CARDS[0], COPIES[-1:])
+
+
+def own_copies(rule, after_each=[]):
+    """Gives each card its own copy of the rule."""
+    lines = ["card {card}", "rule {copy} x", "link {card} {copy}", "link {copy} damage", *after_each]
+    setup = ["rule damage", f"rule {rule} x", f"link {rule} damage"]
+    return setup + [line.format(card=card, copy=f"{rule}{n}") for n, card in enumerate(CARDS) for line in lines]
+
+
+def into_one(rule):
+    return renames((f"{rule}{n}", rule) for n in range(len(CARDS)))
+
+
+# Compaction adds components in order of their names, so the cards come after one of these and before the other.
+for rule in ["poison", "burn"]:
+    check(f"each card's own {rule}", own_copies(rule), into_one(rule), rule, CARDS)
