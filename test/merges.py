@@ -92,3 +92,34 @@ def into_one(rule):
 # Compaction adds components in order of their names, so the cards come after one of these and before the other.
 for rule in ["poison", "burn"]:
     check(f"each card's own {rule}", own_copies(rule), into_one(rule), rule, CARDS)
+
+# It's as quick whenever the cards were checked, so long as each merge is allowed.
+for after_each, ending in [([], ["checked-all"]), (["checked {card}"], []), (["checked {card}", "changed {card}"], [])]:
+    batch = rng.choice([list, reversed])(into_one("poison"))
+    check(f"own rules, {after_each + ending}", own_copies("poison", after_each) + ending, list(batch), "poison", CARDS)
+
+# Nor does it matter how many cards lead to the rules that go. Here half of them lead to all of those
+# rules, by way of `turn`. The others were checked before the rules were added, and use the ones that stay.
+OLD_CARDS, NEW_CARDS = CARDS[::2], CARDS[1::2]
+old = [f"rule {rule} x" for rule in COPIES] + [f"card {card}" for card in OLD_CARDS]
+old += [f"link {card} {rule}" for card, rule in zip(OLD_CARDS, itertools.cycle(COPIES))]
+new = ["rule turn"] + [line for card in NEW_CARDS for line in [f"card {card}", f"link {card} turn"]]
+new += [line for rule in COPIES for line in [f"rule {rule.upper()} x", f"link turn {rule.upper()}"]]
+BEFORE_EACH = [
+    [],
+    ["changed {twin}"],
+    ["changed {rule}", "checked-all"],
+    ["checked c1", "changed {rule}", "checked c1"],
+    ["checked c0", "changed {rule}"],
+    ["link c0 {twin}b", "checked c0", "rename c0 spare", "rename spare c0", "changed {rule}"],
+]
+for checks, lines in itertools.product([["checked-all"], [f"checked {card}" for card in OLD_CARDS]], BEFORE_EACH):
+    lines = ["rule {twin}b", *lines, "rename {rule} {twin}"]
+    batch = [line.format(rule=twin.upper(), twin=twin) for twin in COPIES for line in lines]
+    check(f"a crowd, {checks[0]}, {lines[1:-1]}", old + checks + new, batch, "r0", OLD_CARDS[::len(COPIES)] + ["turn"])
+
+# A card may be in the way of one merge, and lead to the rules of the rest.
+setup = old + new + ["rule lone", "checked c1", "rule Lone"] + [f"changed {rule}" for rule in COPIES]
+setup += ["checked c0"] + [f"changed {rule.upper()}" for rule in COPIES]
+batch = ["rename Lone lone"] + renames((rule.upper(), rule) for rule in COPIES)
+check("a crowd, after another merge", setup, batch, "r0", OLD_CARDS[::len(COPIES)] + ["turn"])
