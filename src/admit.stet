@@ -82,14 +82,7 @@ fn cards_hidden_from(graph: Graph, change: Change) -> List<Text> {
   // search.
   since = graph.components[twin].changed_at
   until = graph.components[name].changed_at
-  if since >= until
-      or not graph.components.any(
-        (_, card) => card.kind is :card and since <= graph.last_check(card) < until
-      ) {
-    return []
-  }
+  if not graph.had_a_check(since, until) { return [] }
 
-  reach.all_leading_to(graph, name)
-    .keys()
-    .filter(card => graph.has_seen(card, twin) and not graph.has_seen(card, name))
+  reach.all_leading_to(graph, name).keys().filter(card => graph.is_checked_in(card, since, until))
 }

@@ -79,12 +79,16 @@ fn first_few(names: [Text]) -> Text {
   shown.join(", ") + more
 }
 
+// A card was checked by its own name. It may have been checked again since, or deleted.
+data Check { time: Time, card: Id }
+
 pub type Graph {
   pub readonly components: Map<Text, Component> = Map(),
   pub readonly names: List<Text> = [],  // by Id, including those that are no longer in use
   now: Time = 0,
   // This is kept once, and not on each card, since every command replays every `checked-all`.
   all_checked_at: Time = never_checked,
+  checks: List<Check> = [],  // oldest first
 }
   claim every name: Text {
     if @components.has(name) { @names.get(@components[name].id) == name }
@@ -94,6 +98,23 @@ pub type Graph {
   claim @all_checked_at <= @now and every name: Text {
     if @components.has(name) { @components[name].is_as_of(@now) }
   }
+  claim are_in_order(@checks)
+    and every check in @checks { check.time <= @now and check.card < @names.size }
+  claim every name: Text {
+    if @components.has(name) { @components[name].has_its_check_in(@checks) }
+  }
+
+spec fn are_in_order(checks: [Check]) -> Bool {
+  every later in 0..checks.size {
+    every earlier in 0..later { checks[earlier].time <= checks[later].time }
+  }
+}
+
+spec fn Component.has_its_check_in(self, checks: [Check]) -> Bool {
+  @kind is :rule
+    or @checked_at == never_checked
+    or checks.has(Check { time: @checked_at, card: @id })
+}
 
 spec fn Component.is_as_of(self, now: Int) -> Bool {
   never_checked < @added_at <= @changed_at <= now and @checked_at <= now
@@ -144,6 +165,31 @@ pub fn Graph.is_card(self, name: Str) -> Bool {
 pub fn Graph.last_check(self, card: Component) -> Time {
   if card.added_at > @all_checked_at { return card.checked_at }
   max(card.checked_at, @all_checked_at)
+}
+
+// The card's last check was at `since` or later, and before `until`.
+pub fn Graph.is_checked_in(self, card: Str, since: Time, until: Time) -> Bool {
+  @is_card(card) and since <= @last_check(@components[card]) < until
+}
+
+// Whether there was any check in that span, even one that a later check has replaced.
+pub fn Graph.had_a_check(self, since: Time, until: Time) -> Bool {
+  require since > never_checked
+  claim every card: Text {
+    if @is_checked_in(card, since, until) { result }
+  }
+
+  since <= @all_checked_at < until or not checks_in(@checks, since, until).is_empty()
+}
+
+fn checks_in(checks: [Check], since: Time, until: Time) -> [Check] {
+  proved require are_in_order(checks)
+  claim every check: Check {
+    result.has(check) == (checks.has(check) and since <= check.time < until)
+  }
+
+  early = checks[..checks.partition_point(check => check.time < until)]
+  early[early.partition_point(check => check.time < since)..]
 }
 
 // The card has been checked since the component last changed, whether or not it leads there.
@@ -441,7 +487,7 @@ fn Graph.detach(edit self, from: Str, to: Str) {
 }
 
 fn Graph.check(edit self, card: Str) {
-  _ = @card(card)
+  @checks.push(Check { time: @now, card: @card(card).id })
   @components[card].checked_at = @now
 }
 
