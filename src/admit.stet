@@ -2,9 +2,9 @@
 // would if the card has seen the rule that stays, but not the one that goes. That takes a search to
 // find out, so it's asked once, before the commit, and not each time that the log is replayed. An
 // older log may also have such a merge, and still has to open.
+import ./footprint { Footprint }
 import ./graph { Change, Graph, Refusal, Rejected }
 import ./history { History, all_fit, builds }
-import ./reach
 import ./renames { is_hidden_from }
 import ./stays_due { hides_a_reason, hides_nothing }
 
@@ -23,9 +23,12 @@ pub fn apply_batch(edit graph: Graph, changes: [Change]) {
     }
   }
 
+  var footprint = Footprint()
   for index, change in changes {
+    invariant footprint.is_right_for(graph)
+
     spec before = graph
-    apply(edit graph, change) catch refusal {
+    apply(edit graph, edit footprint, change) catch refusal {
       prove every past: History {
         if builds(past.changes, old graph) { not is_allowed(past.changes, changes) }
       } by {
@@ -59,12 +62,15 @@ proof fn one_more(earlier: [Change], change: Change, before: Graph, after: Graph
   if builds(earlier + [change], after) { stays_due.judged_by(earlier, change, before, after) }
 }
 
-fn apply(edit graph: Graph, change: Change) {
+fn apply(edit graph: Graph, edit footprint: Footprint, change: Change) {
+  proved require footprint.is_right_for(graph)
+  claim if succeeds { footprint.is_right_for(graph) }
   claim if (old graph).accepts(change) { graph.follows(old graph, change) }
   claim succeeds == ((old graph).accepts(change) and hides_nothing(old graph, change, graph))
 
-  cards = cards_hidden_from(graph, change)
+  cards = cards_hidden_from(graph, edit footprint, change)
   graph.apply(change)
+  footprint.follow(graph, change)
   proof renames.only_merges_hide(old graph, change, graph)
   if change is :rename(name, twin) and not cards.is_empty() {
     fail Refusal.hides_change(name, twin, cards.sorted())
@@ -72,17 +78,15 @@ fn apply(edit graph: Graph, change: Change) {
 }
 
 // Returns the cards that would lose a reason to this change.
-fn cards_hidden_from(graph: Graph, change: Change) -> List<Text> {
+fn cards_hidden_from(graph: Graph, edit footprint: Footprint, change: Change) -> List<Text> {
+  proved require footprint.is_right_for(graph)
+  claim footprint.is_right_for(graph)
   claim every card: Text { result.has(card) == is_hidden_from(graph, change, card) }
 
   :rename(name, twin) = change else return []
   if not (graph.has(name) and graph.has(twin)) { return [] }
 
-  // Few merges have a card that was checked between the two rules' changes. The rest need no
-  // search.
   since = graph.components[twin].changed_at
   until = graph.components[name].changed_at
-  if not graph.had_a_check(since, until) { return [] }
-
-  reach.all_leading_to(graph, name).keys().filter(card => graph.is_checked_in(card, since, until))
+  footprint.cards_leading_to(graph, name, since, until)
 }

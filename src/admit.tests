@@ -10,29 +10,33 @@ fn with_changed_twin(lines: [Line]) -> Graph {
   graph_after(start + lines)
 }
 
+fn merge(edit graph: Graph, name: Str, twin: Str) {
+  apply_batch(edit graph, [:rename(name, twin)]) catch Rejected { refusal, .. } { fail refusal }
+}
+
 fn due_names(graph: Graph) -> List<Text> {
   due.due_cards(graph).map(((_, card)) => copy card).sorted()
 }
 
 test "a merge is refused if it would take away a card's only reason" {
   var graph = with_changed_twin([])
-  expect apply(edit graph, :rename("d", "e")) fails Refusal.hides_change("d", "e", ["a"])
+  expect merge(edit graph, "d", "e") fails Refusal.hides_change("d", "e", ["a"])
 }
 
 test "so it is if the card leads there by way of a rule, or points to both" {
   links: List<Line> = each([:link(:a, :f), :link(:f, :d)], [:link(:a, :d), :link(:a, :e)])
   var graph = graph_after([Line.put(:f, :rule, :blank)] + links + [:checked_all, :changed(:d)])
-  expect apply(edit graph, :rename("d", "e")) fails Refusal.hides_change("d", "e", ["a"])
+  expect merge(edit graph, "d", "e") fails Refusal.hides_change("d", "e", ["a"])
 }
 
 test "so it is if the card has other reasons" {
   var graph = with_changed_twin([:changed(each(:a, :c))])
-  expect apply(edit graph, :rename("d", "e")) fails Refusal.hides_change("d", "e", ["a"])
+  expect merge(edit graph, "d", "e") fails Refusal.hides_change("d", "e", ["a"])
 }
 
 fn due_after_merge(lines: [Line]) -> List<Text> {
   var graph = with_changed_twin(lines)
-  apply(edit graph, :rename("d", "e"))
+  merge(edit graph, "d", "e")
   due_names(graph)
 }
 
@@ -45,7 +49,7 @@ test "the merge goes through once that card is checked or deleted, or the twin h
 
 test "a merge into a rule that has changed makes its new cards due too" {
   var graph = with_changed_twin([])
-  apply(edit graph, :rename("e", "d"))
+  merge(edit graph, "e", "d")
   expect due_names(graph) == ["a", "b"]
 }
 
@@ -71,11 +75,11 @@ test "a merge of twins is refused when a plain model's is, and else leaves the s
     + later.flat_map(step => step.lines())
   var graph = graph_after(lines), model = model_after(lines)
   if model.commit([:rename(:d, :e)]) is none {
-    expect apply(edit graph, :rename("d", "e")) fails Refusal.hides_change("d", "e", _)
+    expect merge(edit graph, "d", "e") fails Refusal.hides_change("d", "e", _)
     return
   }
 
-  apply(edit graph, :rename("d", "e"))
+  merge(edit graph, "d", "e")
   expect batch.text_of(graph.as_changes()) == model.export()
   expect report.neighbors(graph, "e") == model.neighbors(:e)
   list = due.due_list(graph, none)

@@ -85,7 +85,7 @@ data Check { time: Time, card: Id }
 pub type Graph {
   pub readonly components: Map<Text, Component> = Map(),
   pub readonly names: List<Text> = [],  // by Id, including those that are no longer in use
-  now: Time = 0,
+  pub readonly now: Time = 0,
   // This is kept once, and not on each card, since every command replays every `checked-all`.
   all_checked_at: Time = never_checked,
   checks: List<Check> = [],  // oldest first
@@ -180,6 +180,20 @@ pub fn Graph.had_a_check(self, since: Time, until: Time) -> Bool {
   }
 
   since <= @all_checked_at < until or not checks_in(@checks, since, until).is_empty()
+}
+
+// Returns the cards whose last check was in that span. One may be listed more than once.
+pub fn Graph.cards_checked_in(self, since: Time, until: Time) -> List<Text> {
+  require since > never_checked
+  claim every card: Text { result.has(card) == @is_checked_in(card, since, until) }
+
+  candidates = if since <= @all_checked_at < until {
+    @components.keys()
+  } else {
+    checks_in(@checks, since, until).map(check => copy @names[check.card])
+  }
+
+  candidates.filter(card => @is_checked_in(card, since, until))
 }
 
 fn checks_in(checks: [Check], since: Time, until: Time) -> [Check] {
@@ -311,6 +325,17 @@ pub spec fn Graph.follows(self, before: Graph, change: Change) -> Bool {
     }
 }
 
+// A card whose last check is from before the change had that same one then.
+pub spec fn Graph.keeps_old_checks(self, before: Graph, change: Change) -> Bool {
+  @now >= before.now and every card: Text {
+    if @is_card(card) and never_checked < @last_check(@components[card]) < before.now {
+      before.is_card(change.name_before(card))
+        and before.last_check(before.components[change.name_before(card)])
+          == @last_check(@components[card])
+    }
+  }
+}
+
 // Fails with a Refusal if the change doesn't fit this graph.
 pub fn Graph.apply(edit self, change: Change) {
   claim fails == not (old self).accepts(change)
@@ -334,6 +359,8 @@ pub fn Graph.apply(edit self, change: Change) {
       @has_seen(card, name) == (old self).has_seen_after(change, card, name)
     }
   }
+
+  claim if succeeds { @keeps_old_checks(old self, change) }
 
   // A rename leaves nothing pointing to the old name, and loses no reference.
   claim if succeeds and change is :rename(name, _) {
