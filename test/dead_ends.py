@@ -66,3 +66,9 @@ for way_count, others, slack in itertools.product([1, 20_000], [0, 3], [1, 12, 2
             paths.append(lead_in + ways + ["deck", f"{card}b", "win"])
 
     check(links, len(lead_in) + len(lead_out) + slack, paths)
+
+# The cards lead back to the start, which has a short way of its own to the goal.
+ways = [f"way{n}" for n in range(20_000)]
+links = [link for way in ways for link in along(["start", way, "deck"])] + [("deck", "win"), ("start", "win")]
+links += [link for card in CARDS for link in along(["deck", card, "start"])]
+check(links, 5, [["start", "win"]] + [["start", way, "deck", "win"] for way in ways])
