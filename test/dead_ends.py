@@ -1,5 +1,6 @@
 #!/usr/bin/env python3
 """Checks that `paths` is quick where a crowd of cards leads to few paths, or to none."""
+import collections
 import itertools
 import os
 import random
@@ -72,3 +73,46 @@ ways = [f"way{n}" for n in range(20_000)]
 links = [link for way in ways for link in along(["start", way, "deck"])] + [("deck", "win"), ("start", "win")]
 links += [link for card in CARDS for link in along(["deck", card, "start"])]
 check(links, 5, [["start", "win"]] + [["start", way, "deck", "win"] for way in ways])
+
+
+def plain_paths(links, limit):
+    targets = collections.defaultdict(list)
+    for source, target in links:
+        targets[source].append(target)
+
+    def from_trail(trail):
+        if trail[-1] == "win":
+            yield trail
+        elif len(trail) <= limit:
+            for target in targets[trail[-1]]:
+                if target not in trail:
+                    yield from from_trail(trail + [target])
+
+    return list(from_trail(["start"]))
+
+
+def check_crowd(is_turn_first, gates, way_out, pile, also_named, slack):
+    """Every way to the deck is through `turn`, so a crowd that leads on only through those two adds no path."""
+    links = {("turn", "win"), *along(["deck", *way_out, "win"])}
+    for way, gate in itertools.product(ways, gates):
+        links.update(along(["start", *(["turn", way] if is_turn_first else [way, "turn"]), *gate, "deck"]))
+
+    crowd = along(["deck", *pile]) + [link for card in CARDS for link in along([["deck", *pile][-1], card, "turn"])]
+    crowd += [(card, rng.choice({"way": ways, "card": CARDS}[kind])) for card in CARDS for kind in also_named]
+    limit = 5 + len(way_out) + slack
+    check(sorted(links) + crowd, limit, plain_paths(links, limit))
+
+
+CHOICES = [
+    [True, False],
+    [[[]], [["left"], ["right"]]],
+    [[], ["a0"], ["z0"], ["z0", "z1", "z2", "z3"]],  # Their names come before the cards', or after.
+    [[], ["pile"]],
+    [[], ["way"], ["card", "card"], ["way", "card", "card"]],
+    [2, 12, 2**62],
+]
+
+# Each choice is drawn as often as the others of its row.
+for choices in zip(*[rng.sample(row * (12 // len(row)), 12) for row in CHOICES]):
+    print(*choices)
+    check_crowd(*choices)
