@@ -8,9 +8,16 @@ import ./trail { Trail, has_no_repeats }
 // A component with more references than this is a hub. Below that, remembering saves too little.
 pub const hub_size = 32
 
-// What a search has learned so far. Many paths may come to a hub, though few of its references lead
-// on. So for each hub, and each number of references left, `exits` has those that could.
-pub type Chooser { dead: DeadEnds = Map(), exits: Map<(Text, Int), List<Text>> = Map() }
+// Many paths may come to a hub, though few of its references lead on. These are the ones that
+// could.
+data Exits {
+  all: List<Text>,    // whatever the trail
+  walls: List<Text>,  // part of an earlier trail
+  open: List<Text>,   // when the trail has all of those walls
+}
+
+// What a search has learned so far. `exits` is by hub, and by the number of references left.
+pub type Chooser { dead: DeadEnds = Map(), exits: Map<(Text, Int), Exits> = Map() }
 
 pub fn Chooser.new() -> Chooser {
   claim every graph: Graph, goal: Goal { result.is_right_for(graph, goal) }
@@ -20,17 +27,30 @@ pub fn Chooser.new() -> Chooser {
 
 pub spec fn Chooser.is_right_for(self, graph: Graph, goal: Goal) -> Bool {
   goal.can_skip(graph, @dead) and every hub: Text, left: Int {
-    if @exits.has((hub, left)) { are_exits(graph, goal, hub, left, @exits[(hub, left)]) }
+    if @exits.has((hub, left)) { @exits[(hub, left)].are_right_for(graph, goal, hub, left) }
   }
 }
 
-// The component refers to each of these. Any other that it refers to has no way on, except back
-// through it.
-spec fn are_exits(graph: Graph, goal: Goal, from: Text, left: Int, names: [Text]) -> Bool {
+spec fn Exits.are_right_for(self, graph: Graph, goal: Goal, hub: Text, left: Int) -> Bool {
+  @walls.has(hub)
+    and are_exits(graph, goal, hub, [hub], left, @all)
+    and are_exits(graph, goal, hub, @walls, left, @open)
+}
+
+// The component refers to each of these. Any other that it refers to has no way on, except through
+// one of the walls.
+spec fn are_exits(
+  graph: Graph,
+  goal: Goal,
+  from: Text,
+  walls: [Text],
+  left: Int,
+  names: [Text],
+) -> Bool {
   has_no_repeats(names)
     and (every name in names { graph.refers(from, name) })
     and every way: List<Text> {
-      if goal.is_way(graph, [from], left, way) and graph.refers(from, way[0]) { names.has(way[0]) }
+      if goal.is_way(graph, walls, left, way) and graph.refers(from, way[0]) { names.has(way[0]) }
     }
 }
 
@@ -63,29 +83,87 @@ pub fn Chooser.choices(edit self, graph: Graph, goal: Goal, trail: Trail) -> Lis
   prove every path: List<Text> {
     if follows(graph, goal, trail, path) {
       goal.is_way(graph, trail.names, left, path[trail.names.size..])
-        and goal.is_way(graph, [from], left, path[trail.names.size..])
     }
   }
 
-  exits = @exits_of(graph, goal, from, left)
+  exits = @exits_of(graph, goal, trail, from, left)
 
   // The search only comes to a component that has a way on, so a lone exit needs no look ahead.
   if exits is [only] and left >= 0 and not trail.has(only) { return exits }
-  goal.sift(graph, trail, left, exits, edit @dead)
+
+  found = goal.sift(graph, trail, left, exits, edit @dead)
+  is_wasteful = exits.size > 2 * found.size + trail.names.size + hub_size
+  if is_wasteful and edit @exits.get((from, left)) is some(known) {
+    known.walls = trail.names
+    known.open = found
+  }
+
+  found
 }
 
-fn Chooser.exits_of(edit self, graph: Graph, goal: Goal, from: Text, left: Int) -> List<Text> {
-  proved require goal.is_right_for(graph) and @is_right_for(graph, goal)
-  claim @is_right_for(graph, goal) and are_exits(graph, goal, from, left, result)
+fn Chooser.exits_of(
+  edit self,
+  graph: Graph,
+  goal: Goal,
+  trail: Trail,
+  from: Text,
+  left: Int,
+) -> List<Text> {
+  proved require goal.is_right_for(graph) and @is_right_for(graph, goal) and trail.names.has(from)
+  claim @is_right_for(graph, goal) and are_exits(graph, goal, from, trail.names, left, result)
 
   if graph.components[from].outgoing.size <= hub_size { return targets_in_reverse(graph, from) }
-  if @exits.get((from, left)) is some(known) { return known }
+  if not @exits.has((from, left)) {
+    all = sift_by(graph, goal, [from], left, targets_in_reverse(graph, from), edit @dead)
+    @exits[(from, left)] = Exits { all, walls: [from], open: all }
+  }
 
-  var hub = Trail.new()
-  hub.push(from, goal.distances[from])
-  found = goal.sift(graph, hub, left, targets_in_reverse(graph, from), edit @dead)
-  @exits[(from, left)] = found
-  found
+  // What two trails have in common, the next one is likely to have too.
+  edit known = @exits[(from, left)]
+  prove known.are_right_for(graph, goal, from, left)
+  if not known.walls.all(wall => trail.has(wall)) {
+    known.walls = known.walls.filter(wall => trail.has(wall))
+    prove known.walls.has(from)
+    known.open = sift_by(graph, goal, known.walls, left, known.all, edit @dead)
+    prove every way: List<Text> {
+      if goal.is_way(graph, known.walls, left, way) { goal.is_way(graph, [from], left, way) }
+    }
+
+    prove known.are_right_for(graph, goal, from, left)
+  }
+
+  prove every way: List<Text> {
+    if goal.is_way(graph, trail.names, left, way) { goal.is_way(graph, known.walls, left, way) }
+  }
+
+  known.open
+}
+
+// Returns those of the components that a way around these walls begins at, in the same order.
+fn sift_by(
+  graph: Graph,
+  goal: Goal,
+  walls: [Text],
+  left: Int,
+  names: [Text],
+  edit dead: DeadEnds,
+) -> List<Text> {
+  proved require goal.is_right_for(graph) and goal.can_skip(graph, dead) and has_no_repeats(names)
+  claim goal.can_skip(graph, dead)
+  claim has_no_repeats(result) and every name in result { names.has(name) }
+  claim every way: List<Text> {
+    if goal.is_way(graph, walls, left, way) and names.has(way[0]) { result.has(way[0]) }
+  }
+
+  // A look ahead asks only what's on a trail, so these needn't refer to each other.
+  var trail = Trail.new()
+  for wall in walls {
+    invariant every name in trail.names { walls.has(name) }
+
+    if not trail.has(wall) { trail.push(wall, goal.distances[wall]) }
+  }
+
+  goal.sift(graph, trail, left, names, edit dead)
 }
 
 fn targets_in_reverse(graph: Graph, from: Str) -> List<Text> {

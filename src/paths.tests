@@ -76,6 +76,34 @@ test "finds the same paths through hubs" (
   }
 }
 
+fn plain_paths(graph: Graph, trail: [Text], to: Str, limit: Int) -> List<List<Text>> {
+  last = trail[trail.size - 1]
+  if last == to { return [copy trail] }
+  if trail.size > limit { return [] }
+  graph.targets(last)
+    .sorted()
+    .filter(name => not trail.has(name))
+    .flat_map(name => plain_paths(graph, trail + [name], to, limit))
+}
+
+test "finds the same paths when a hub's crowd leads on through some other component" (
+  references: List<(Name, Name)>,
+  hub: Name,
+  back: Name,
+) {
+  // There are three ways to d, so whether the crowd is shut in may differ from one to the next.
+  var graph =
+    small_graph(references + [(:a, :b), (:a, :c), (:a, :e), (:b, :d), (:c, :d), (:e, :d), (:d, :f)])
+  for n in 0..2 * choices.hub_size {
+    card = "card{n}"
+    graph.apply_all([:put(card, :card, ""), :link(hub.name, card), :link(card, back.name)])
+  }
+
+  for limit in [4, 5, Int.max_value()] {
+    expect all_paths(graph, "a", "f", limit) == plain_paths(graph, ["a"], "f", limit)
+  }
+}
+
 test "the search never tries a component that leads to no path" (
   references: List<(Name, Name)>,
   hubs: List<Name>,
