@@ -2,6 +2,7 @@
 import ./dead_ends { DeadEnds }
 import ./goal { Goal }
 import ./graph { Graph }
+import ./leads { Leads }
 import ./reach { is_walk_to }
 import ./trail { Trail, has_no_repeats }
 
@@ -17,7 +18,11 @@ data Exits {
 }
 
 // What a search has learned so far. `exits` is by hub, and by the number of references left.
-pub type Chooser { dead: DeadEnds = Map(), exits: Map<(Text, Int), Exits> = Map() }
+pub type Chooser {
+  dead: DeadEnds = Map(),
+  leads: Leads = Leads(),
+  exits: Map<(Text, Int), Exits> = Map(),
+}
 
 pub fn Chooser.new() -> Chooser {
   claim every graph: Graph, goal: Goal { result.is_right_for(graph, goal) }
@@ -91,7 +96,7 @@ pub fn Chooser.choices(edit self, graph: Graph, goal: Goal, trail: Trail) -> Lis
   // The search only comes to a component that has a way on, so a lone exit needs no look ahead.
   if exits is [only] and left >= 0 and not trail.has(only) { return exits }
 
-  found = goal.sift(graph, trail, left, exits, edit @dead)
+  found = goal.sift(graph, trail, left, exits, edit @dead, edit @leads)
   is_wasteful = exits.size > 2 * found.size + trail.names.size + hub_size
   if is_wasteful and edit @exits.get((from, left)) is some(known) {
     known.walls = trail.names
@@ -114,7 +119,15 @@ fn Chooser.exits_of(
 
   if graph.components[from].outgoing.size <= hub_size { return targets_in_reverse(graph, from) }
   if not @exits.has((from, left)) {
-    all = sift_by(graph, goal, [from], left, targets_in_reverse(graph, from), edit @dead)
+    all = sift_by(
+      graph,
+      goal,
+      [from],
+      left,
+      targets_in_reverse(graph, from),
+      edit @dead,
+      edit @leads,
+    )
     @exits[(from, left)] = Exits { all, walls: [from], open: all }
   }
 
@@ -124,7 +137,7 @@ fn Chooser.exits_of(
   if not known.walls.all(wall => trail.has(wall)) {
     known.walls = known.walls.filter(wall => trail.has(wall))
     prove known.walls.has(from)
-    known.open = sift_by(graph, goal, known.walls, left, known.all, edit @dead)
+    known.open = sift_by(graph, goal, known.walls, left, known.all, edit @dead, edit @leads)
     prove every way: List<Text> {
       if goal.is_way(graph, known.walls, left, way) { goal.is_way(graph, [from], left, way) }
     }
@@ -147,6 +160,7 @@ fn sift_by(
   left: Int,
   names: [Text],
   edit dead: DeadEnds,
+  edit leads: Leads,
 ) -> List<Text> {
   proved require goal.is_right_for(graph) and goal.can_skip(graph, dead) and has_no_repeats(names)
   claim goal.can_skip(graph, dead)
@@ -163,7 +177,7 @@ fn sift_by(
     if not trail.has(wall) { trail.push(wall, goal.distances[wall]) }
   }
 
-  goal.sift(graph, trail, left, names, edit dead)
+  goal.sift(graph, trail, left, names, edit dead, edit leads)
 }
 
 fn targets_in_reverse(graph: Graph, from: Str) -> List<Text> {

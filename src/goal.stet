@@ -1,6 +1,7 @@
 // Decides which components a search should try next: those from which it can still reach its goal.
 import ./dead_ends { DeadEnd, DeadEnds, dead_end, has_walls, is_dead, walls_around }
 import ./graph { Graph }
+import ./leads { Leads }
 import ./reach { Length, is_walk_to, is_within, misses_none, only_adds }
 import ./trail { Trail, has_no_repeats }
 
@@ -53,6 +54,7 @@ fn Goal.can_finish(
   left: Int,
   start: Str,
   edit dead: DeadEnds,
+  edit leads: Leads,
 ) -> Bool {
   proved require @is_right_for(graph) and @can_skip(graph, dead)
   claim @can_skip(graph, dead)
@@ -73,9 +75,11 @@ fn Goal.can_finish(
     return false
   }
 
-  if not trail.may_block(@distances[start]) { return true }
+  if not trail.may_block(@distances[start]) or leads.get_out(self, trail, start, left) {
+    return true
+  }
 
-  seen = @shut_in(graph, trail, dead, start, left) else return true
+  seen = @shut_in(graph, trail, dead, start, left, edit leads) else return true
   around = walls_around(graph, trail, dead, seen)
   walls = Frozen.of(around.keys())
   prove every way: List<Text> {
@@ -104,6 +108,7 @@ fn Goal.shut_in(
   dead: DeadEnds,
   start: Str,
   most: Int,
+  edit leads: Leads,
 ) -> Map<Text, Int>? {
   proved require is_within(@distances, @to, 0) and start != @to
   claim if result is some(found) {
@@ -139,7 +144,9 @@ fn Goal.shut_in(
         }
       }
 
-      if @finds_way_out(graph, trail, dead, name, left, edit seen, edit next) { return none }
+      if @finds_way_out(graph, trail, dead, name, left, edit seen, edit next, edit leads) {
+        return none
+      }
     }
 
     frontier = next
@@ -159,6 +166,7 @@ fn Goal.finds_way_out(
   left: Int,
   edit seen: Map<Text, Int>,
   edit next: List<Text>,
+  edit leads: Leads,
 ) -> Bool {
   proved require is_within(@distances, @to, 0) and not seen.has(@to)
   claim not seen.has(@to)
@@ -192,7 +200,11 @@ fn Goal.finds_way_out(
 
     target = graph.names[id]
     if not @admits(trail, dead, target, left) or seen.has(target) { continue }
-    if not trail.may_block(@distances[target]) { return true }
+    if not trail.may_block(@distances[target]) or leads.get_out(self, trail, target, left) {
+      leads.add(graph, seen, target, left)
+      return true
+    }
+
     seen[target] = left
     next.push(target)
   }
@@ -268,6 +280,7 @@ pub fn Goal.sift(
   left: Int,
   names: [Text],
   edit dead: DeadEnds,
+  edit leads: Leads,
 ) -> List<Text> {
   proved require @is_right_for(graph) and @can_skip(graph, dead) and has_no_repeats(names)
   claim @can_skip(graph, dead)
@@ -283,7 +296,7 @@ pub fn Goal.sift(
       names[..done].has(other) and left >= 0 and not trail.names.has(other)
     }
 
-    if @can_finish(graph, trail, left, name, edit dead) { found.push(name) }
+    if @can_finish(graph, trail, left, name, edit dead, edit leads) { found.push(name) }
   }
 
   found
