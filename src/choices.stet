@@ -169,15 +169,7 @@ fn sift_by(
     if goal.is_way(graph, walls, left, way) and names.has(way[0]) { result.has(way[0]) }
   }
 
-  // A look ahead asks only what's on a trail, so these needn't refer to each other.
-  var trail = Trail.new()
-  for wall in walls {
-    invariant every name in trail.names { walls.has(name) }
-
-    if not trail.has(wall) { trail.push(wall, goal.distances[wall]) }
-  }
-
-  goal.sift(graph, trail, left, names, edit dead, edit leads)
+  goal.sift(graph, goal.trail_of(walls), left, names, edit dead, edit leads)
 }
 
 fn targets_in_reverse(graph: Graph, from: Str) -> List<Text> {

@@ -45,8 +45,7 @@ fn Goal.admits(self, trail: Trail, dead: DeadEnds, name: Str, left: Int) -> Bool
 }
 
 // Whether some way begins at `start`. Without this, the search could try every order of some rules
-// that refer to each other, though their only way out is on the trail. If there's none, all that it
-// looked at is added to `dead`, so that no later choice has to look there again.
+// that refer to each other, though their only way out is on the trail.
 fn Goal.can_finish(
   self,
   graph: Graph,
@@ -79,7 +78,50 @@ fn Goal.can_finish(
     return true
   }
 
-  seen = @shut_in(graph, trail, dead, start, left, edit leads) else return true
+  // It was a dead end with another trail. If what the two have in common is enough to shut it in,
+  // that's likely to hold for the next one too.
+  if dead.swap_remove(start) is some(known) and known.spare >= left {
+    shared = @trail_of(known.walls.filter(wall => trail.has(wall)))
+    if @rules_out(graph, shared, left, start, edit dead, edit leads) { return false }
+  }
+
+  not @rules_out(graph, trail, left, start, edit dead, edit leads)
+}
+
+// A look ahead asks only what's on a trail, so these needn't refer to each other.
+pub fn Goal.trail_of(self, names: [Text]) -> Trail {
+  claim every name in result.names { names.has(name) }
+
+  var trail = Trail.new()
+  for name in names {
+    invariant every other in trail.names { names.has(other) }
+
+    if not trail.has(name) { trail.push(name, @distances[name]) }
+  }
+
+  trail
+}
+
+// Whether the trail shuts `start` in. If so, all that it looked at is added to `dead`, so that no
+// later choice has to look there again.
+fn Goal.rules_out(
+  self,
+  graph: Graph,
+  trail: Trail,
+  left: Int,
+  start: Str,
+  edit dead: DeadEnds,
+  edit leads: Leads,
+) -> Bool {
+  proved require @is_right_for(graph) and @can_skip(graph, dead) and start != @to
+  claim @can_skip(graph, dead)
+  claim if result {
+    every way: List<Text> {
+      not (@is_way(graph, trail.names, left, way) and way[0] == start)
+    }
+  }
+
+  seen = @shut_in(graph, trail, dead, start, left, edit leads) else return false
   around = walls_around(graph, trail, dead, seen)
   walls = Frozen.of(around.keys())
   prove every way: List<Text> {
@@ -96,7 +138,7 @@ fn Goal.can_finish(
     dead[name] = DeadEnd { spare, walls }
   }
 
-  false
+  true
 }
 
 // Follows references from `start`, breadth first. Returns none if they get to the goal. Otherwise
