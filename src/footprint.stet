@@ -11,7 +11,7 @@ pub type Footprint {
   since: Time = 0,
   until: Time = 0,
   names: Set<Text> = Set(),
-  wasted: Int = 0,  // how many components were searched because of those others
+  searched: Int = 0,  // how many components have been searched in spite of it
 }
 
 pub fn Footprint.new() -> Footprint {
@@ -55,22 +55,31 @@ pub fn Footprint.cards_leading_to(
 
   if not graph.had_a_check(since, until) { return [] }
 
-  @widen(graph, since, until)
-  if not @names.has(name) {
-    prove every card: Text, steps: Steps {
-      if @names.has(card) { not leads_to(graph, card, name, steps.count) }
-    } by {
-      nothing_leads_out(graph, @names, card, name, steps.count)
-    }
+  // It takes a pass over the graph to start afresh, or to take in a `checked-all`. So those wait
+  // until the searches have cost as much.
+  is_worth_a_pass = @searched > graph.components.size
+  if is_worth_a_pass { self = Footprint() }
+  if is_worth_a_pass or not @would_take_in(graph.all_checked_at, since, until) {
+    @widen(graph, since, until)
+    if not @names.has(name) {
+      prove every card: Text, steps: Steps {
+        if @names.has(card) { not leads_to(graph, card, name, steps.count) }
+      } by {
+        nothing_leads_out(graph, @names, card, name, steps.count)
+      }
 
-    return []
+      return []
+    }
   }
 
-  // Starting again costs about a pass over the graph, so that waits until as much has been wasted.
   sources = reach.all_leading_to(graph, name).keys()
-  @wasted += sources.size
-  if @wasted > graph.components.size { self = Footprint() }
+  @searched += sources.size
   sources.filter(card => graph.is_checked_in(card, since, until))
+}
+
+fn Footprint.would_take_in(self, time: Time, since: Time, until: Time) -> Bool {
+  if @since >= @until { return since <= time < until }
+  since <= time < @since or @until <= time < until
 }
 
 fn Footprint.widen(edit self, graph: Graph, since: Time, until: Time) {

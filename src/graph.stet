@@ -87,7 +87,7 @@ pub type Graph {
   pub readonly names: List<Text> = [],  // by Id, including those that are no longer in use
   pub readonly now: Time = 0,
   // This is kept once, and not on each card, since every command replays every `checked-all`.
-  all_checked_at: Time = never_checked,
+  pub readonly all_checked_at: Time = never_checked,
   checks: List<Check> = [],  // oldest first
 }
   claim every name: Text {

@@ -98,6 +98,12 @@ for after_each, ending in [([], ["checked-all"]), (["checked {card}"], []), (["c
     batch = rng.choice([list, reversed])(into_one("poison"))
     check(f"own rules, {after_each + ending}", own_copies("poison", after_each) + ending, list(batch), "poison", CARDS)
 
+# So is a batch that adds each card with a new copy of the rule, merges that, and checks everything.
+lines = ["card {card}b", "rule Poison x", "link Poison damage", "link {card}b Poison", "rename Poison burn", "checked-all"]
+batch = [line.format(card=card) for card in CARDS[:20_000] for line in lines]
+setup = own_copies("poison") + ["rule burn x", "link burn damage"]
+check("new cards, each checked", setup, batch, "burn", [f"{card}b" for card in CARDS[:20_000]])
+
 # Nor does it matter how many cards lead to the rules that go. Here half of them lead to all of those
 # rules, by way of `turn`. The others were checked before the rules were added, and use the ones that stay.
 OLD_CARDS, NEW_CARDS = CARDS[::2], CARDS[1::2]
