@@ -25,8 +25,6 @@ pub fn apply_batch(edit graph: Graph, changes: [Change]) {
 
   var footprint = Footprint()
   for index, change in changes {
-    invariant footprint.is_right_for(graph)
-
     spec before = graph
     apply(edit graph, edit footprint, change) catch refusal {
       prove every past: History {

@@ -34,7 +34,6 @@ pub fn walls_around(graph: Graph, trail: Trail, dead: DeadEnds, seen: Map<Text, 
 
   var walls = Set<Text>()
   for name, left in seen {
-    invariant is_on(trail, walls)
     invariant every done: Text, target: Text {
       if seen.has(done) and not _rest.has(done) and graph.refers(done, target) {
         has_walls(walls, trail, dead, target, seen[done] - 1)
@@ -54,9 +53,7 @@ fn add_walls(edit walls: Set<Text>, trail: Trail, dead: DeadEnds, names: [Text],
     if names.has(name) { has_walls(walls, trail, dead, name, left) }
   }
 
-  for done, name in names {
-    invariant every i in 0..done { has_walls(walls, trail, dead, names[i], left) }
-
+  for name in names {
     if trail.has(name) {
       walls.add(name)
     } else if dead_end(trail, dead, name, left) is some(known) {

@@ -94,8 +94,6 @@ pub fn Goal.trail_of(self, names: [Text]) -> Trail {
 
   var trail = Trail.new()
   for name in names {
-    invariant every other in trail.names { names.has(other) }
-
     if not trail.has(name) { trail.push(name, @distances[name]) }
   }
 

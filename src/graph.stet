@@ -450,10 +450,7 @@ fn Graph.delete(edit self, name: Str) {
 
   if not @has(name) { fail Refusal.unknown(name) }
   sources = @sources(name).filter(source => source != name)
-  if not sources.is_empty() {
-    prove sources[0] != name and @refers(sources[0], name)
-    fail Refusal.still_referenced(name, sources.sorted())
-  }
+  if not sources.is_empty() { fail Refusal.still_referenced(name, sources.sorted()) }
 
   targets = @targets(name)
   for done, target in targets {

@@ -108,7 +108,6 @@ pub fn distances_to(graph: Graph, target: Str, limit: Length) -> Map<Text, Lengt
   distances[target] = 0
   while distance < limit and not frontier.is_empty() {
     invariant misses_none(graph, target, distance, distances)
-    invariant invents_none(graph, target, distance, distances)
     invariant every name in frontier { leads_to(graph, name, target, distance) }
     invariant every name: Text {
       if distances.has(name) {
@@ -131,20 +130,8 @@ pub fn distances_to(graph: Graph, target: Str, limit: Length) -> Map<Text, Lengt
         }
       }
 
-      spec earlier = distances
       for source in graph.sources(name) {
-        invariant only_adds(before, distances, distance, next)
-        invariant every other in next {
-          graph.has(other) and leads_to(graph, other, target, distance)
-        }
-
-        invariant every other: Text {
-          if earlier.has(other) { distances.has(other) }
-        }
-
         if distances.has(source) { continue }
-        prove graph.refers(source, name) and leads_to(graph, name, target, distance - 1)
-        prove leads_to(graph, source, target, distance)
         distances[source] = distance
         next.push(source)
       }

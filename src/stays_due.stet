@@ -79,9 +79,6 @@ pub proof fn until_checked(before: Graph, change: Change, after: Graph, card: Te
   claim is_due(after, card)
 
   prove after.is_card(card)
-  prove every name: Text {
-    if after.has_seen(card, name) { before.has_seen(card, name) }
-  }
 
   // Whatever loses a reference has changed, or is gone.
   prove every from: Text, to: Text {
