@@ -4,7 +4,8 @@ import ./goal { Goal }
 import ./graph { Graph }
 import ./leads { Leads }
 import ./reach { is_walk_to }
-import ./trail { Trail, has_no_repeats }
+import ./lists { has_no_repeats }
+import ./walls { Walls }
 
 // A component with more references than this is a hub. Below that, remembering saves too little.
 pub const hub_size = 32
@@ -60,7 +61,7 @@ spec fn are_exits(
 }
 
 // The path begins with the trail, and goes on from there to the goal within the limit.
-spec fn follows(graph: Graph, goal: Goal, trail: Trail, path: [Text]) -> Bool {
+spec fn follows(graph: Graph, goal: Goal, trail: Walls, path: [Text]) -> Bool {
   is_walk_to(graph, path, goal.to)
     and path.size - 1 <= goal.limit
     and has_no_repeats(path)
@@ -69,7 +70,7 @@ spec fn follows(graph: Graph, goal: Goal, trail: Trail, path: [Text]) -> Bool {
 }
 
 // Returns the components that can come next, in reverse order of their names.
-pub fn Chooser.choices(edit self, graph: Graph, goal: Goal, trail: Trail) -> List<Text> {
+pub fn Chooser.choices(edit self, graph: Graph, goal: Goal, trail: Walls) -> List<Text> {
   proved require goal.is_right_for(graph) and @is_right_for(graph, goal) and trail.names.size > 0
   claim @is_right_for(graph, goal)
   claim has_no_repeats(result)
@@ -110,7 +111,7 @@ fn Chooser.exits_of(
   edit self,
   graph: Graph,
   goal: Goal,
-  trail: Trail,
+  trail: Walls,
   from: Text,
   left: Int,
 ) -> List<Text> {
@@ -134,7 +135,7 @@ fn Chooser.exits_of(
   // What two trails have in common, the next one is likely to have too.
   edit known = @exits[(from, left)]
   prove known.are_right_for(graph, goal, from, left)
-  if not known.walls.all(wall => trail.has(wall)) {
+  if not trail.has_all(known.walls) {
     known.walls = known.walls.filter(wall => trail.has(wall))
     prove known.walls.has(from)
     known.open = sift_by(graph, goal, known.walls, left, known.all, edit @dead, edit @leads)
@@ -169,7 +170,7 @@ fn sift_by(
     if goal.is_way(graph, walls, left, way) and names.has(way[0]) { result.has(way[0]) }
   }
 
-  goal.sift(graph, goal.trail_of(walls), left, names, edit dead, edit leads)
+  goal.sift(graph, goal.walls_of(walls), left, names, edit dead, edit leads)
 }
 
 fn targets_in_reverse(graph: Graph, from: Str) -> List<Text> {

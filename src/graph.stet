@@ -1,6 +1,7 @@
 // A prototype's components and the references between them, in memory. Both a new batch and
 // recovery change a graph only through `Graph.apply`, so they keep the same rules.
 import ./history { History, all_fit, builds, builds_prototype, entry_in, refers_in }
+import ./lists { has_no_repeats }
 
 pub type Kind = card | rule
 
@@ -219,9 +220,7 @@ pub fn Graph.refers(self, from: Str, to: Str) -> Bool {
 pub fn Graph.targets(self, name: Str) -> List<Text> {
   require @has(name)
   claim every target: Text { result.has(target) == @refers(name, target) }
-  claim every later in 0..result.size {
-    every earlier in 0..later { result[earlier] != result[later] }
-  }
+  claim has_no_repeats(result)
 
   @components[name].outgoing.map(id => copy @names[id])
 }

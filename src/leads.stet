@@ -2,24 +2,24 @@
 // a hub would go through all of its dead ends again, before it found the same way out.
 import ./goal { Goal }
 import ./graph { Graph }
-import ./trail { Trail }
+import ./walls { Walls }
 
-// For a component, the next one on a way that led to the goal, with some earlier trail.
+// For a component, the next one on a way that led to the goal, around some earlier walls.
 pub type Leads { next: Map<Text, Text> = Map() }
 
 pub fn Leads.new() -> Leads { Leads {} }
 
 // Whether the leads from a component still get to the goal in `left` references. If they don't,
 // they're forgotten, so none is followed in vain twice, or around in a circle.
-pub fn Leads.get_out(edit self, goal: Goal, trail: Trail, start: Str, left: Int) -> Bool {
+pub fn Leads.get_out(edit self, goal: Goal, walls: Walls, start: Str, left: Int) -> Bool {
   if not @next.has(start) { return false }
 
   var way: List<Text> = [start]
   while @next.swap_remove(way[way.size - 1]) is some(name) {
     distance = goal.distances[name]
-    if trail.has(name) or way.size + distance > left { return false }
+    if walls.has(name) or way.size + distance > left { return false }
     way.push(name)
-    if not trail.may_block(distance) {
+    if not walls.may_block(distance) {
       for i in 1..way.size { @next[way[i - 1]] = way[i] }
       return true
     }

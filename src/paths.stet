@@ -6,7 +6,8 @@ import ./choices { Chooser }
 import ./goal { Goal }
 import ./graph { Graph, Refusal }
 import ./reach { Length, is_walk_to }
-import ./trail { Trail, has_no_repeats }
+import ./lists { has_no_repeats }
+import ./walls { Walls }
 
 // What a query asks for. The path's length is its number of references.
 pub spec fn is_path(graph: Graph, from: Str, to: Str, limit: Int, names: [Text]) -> Bool {
@@ -16,14 +17,14 @@ pub spec fn is_path(graph: Graph, from: Str, to: Str, limit: Int, names: [Text])
     and has_no_repeats(names)
 }
 
-// `untried[i]` has the choices that are left for a path's component `i`, given the trail up to
-// there.
+// The `trail` is the start of a path, as far as the search has followed it. `untried[i]` has the
+// choices that are left for a path's component `i`, given the trail up to there.
 pub type Search {
   graph: read Graph,
   from: Text,
   goal: Goal,
   chooser: Chooser,
-  trail: Trail,
+  trail: Walls,
   untried: List<List<Text>>,
 }
   claim @goal.is_right_for(@graph) and @chooser.is_right_for(@graph, @goal)
@@ -89,7 +90,7 @@ pub fn Search.new(graph: Graph, from: Str, to: Str, limit: Length) -> Search {
   }
 
   starts: List<Text> = if goal.distances.has(from) { [from] } else { [] }
-  Search { graph, from, goal, chooser: Chooser.new(), trail: Trail.new(), untried: [starts] }
+  Search { graph, from, goal, chooser: Chooser.new(), trail: Walls.new(), untried: [starts] }
 }
 
 // Returns the next path in order of their names, or none if there are no more.
