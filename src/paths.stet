@@ -20,24 +20,23 @@ pub spec fn is_path(graph: Graph, from: Str, to: Str, limit: Int, names: [Text])
 // The `trail` is the start of a path, as far as the search has followed it. `untried[i]` has the
 // choices that are left for a path's component `i`, given the trail up to there.
 pub type Search {
-  graph: read Graph,
   from: Text,
   goal: Goal,
   chooser: Chooser,
   trail: Walls,
   untried: List<List<Text>>,
 }
-  claim @goal.is_right_for(@graph) and @chooser.is_right_for(@graph, @goal)
+  claim @chooser.is_right_for(@goal)
   claim @untried.size == @trail.names.size + 1
   claim every depth in 0..@trail.names.size {
     @trail.names[depth] != @goal.to
-      and may_come_at(@graph, @from, @trail.names, depth, @trail.names[depth])
+      and may_come_at(@goal.graph, @from, @trail.names, depth, @trail.names[depth])
   }
   claim every depth in 0..@untried.size { has_no_repeats(@untried[depth]) }
   claim every depth in 0..@untried.size {
     every name in @untried[depth] {
       depth <= @goal.limit
-        and may_come_at(@graph, @from, @trail.names, depth, name)
+        and may_come_at(@goal.graph, @from, @trail.names, depth, name)
         and every i in 0..min(depth + 1, @trail.names.size) { @trail.names[i] != name }
     }
   }
@@ -65,7 +64,7 @@ spec fn shared_size(path: [Text], trail: [Text]) -> Int {
 // The path is one that was asked for, and the search hasn't returned it yet.
 pub spec fn Search.is_ahead(self, path: [Text]) -> Bool {
   depth = shared_size(path, @trail.names)
-  is_path(@graph, @from, @goal.to, @goal.limit, path)
+  is_path(@goal.graph, @from, @goal.to, @goal.limit, path)
     and depth < path.size
     and depth < @untried.size
     and @untried[depth].has(path[depth])
@@ -82,7 +81,7 @@ pub fn Search.new(graph: Graph, from: Str, to: Str, limit: Length) -> Search {
   if not graph.has(from) { fail Refusal.unknown(from) }
   if not graph.has(to) { fail Refusal.unknown(to) }
 
-  goal = Goal { to, limit, distances: reach.distances_to(graph, to, limit) }
+  goal = Goal(graph, to, limit)
   prove every path: List<Text> {
     if is_path(graph, from, to, limit, path) { goal.distances.has(from) }
   } by {
@@ -90,7 +89,7 @@ pub fn Search.new(graph: Graph, from: Str, to: Str, limit: Length) -> Search {
   }
 
   starts: List<Text> = if goal.distances.has(from) { [from] } else { [] }
-  Search { graph, from, goal, chooser: Chooser.new(), trail: Walls.new(), untried: [starts] }
+  Search { from, goal, chooser: Chooser.new(), trail: Walls.new(), untried: [starts] }
 }
 
 // Returns the next path in order of their names, or none if there are no more.
@@ -137,7 +136,7 @@ fn Search.go_on(edit self) {
 
   name = @untried[@trail.names.size].pop() else panic("the caller saw a choice")
   @trail.push(name, @goal.distances[name])
-  @untried.push(@chooser.choices(@graph, @goal, @trail))
+  @untried.push(@chooser.choices(@goal, @trail))
 }
 
 // Drops the trail's last component, once everything after it has been tried.
