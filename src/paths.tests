@@ -1,4 +1,4 @@
-import ./choices
+import ./exits
 import ./examples { Name, model_paths, small_graph }
 
 fn all_paths(graph: Graph, from: Str, to: Str, limit: Length) -> List<List<Text>> {
@@ -55,7 +55,7 @@ test "doesn't get lost among rules whose only way out is already on the path" {
 fn with_hubs(take graph: Graph, hubs: [Name]) -> Graph {
   var padded = graph
   for hub in Name.all.filter(name => hubs.has(name)) {
-    for n in 0..=choices.hub_size {
+    for n in 0..=exits.hub_size {
       spoke = "{hub.name}{n}"
       padded.apply_all([:put(spoke, :card, ""), :link(hub.name, spoke), :link(spoke, hub.name)])
     }
@@ -94,7 +94,7 @@ test "finds the same paths when a hub's crowd leads on through some other compon
   // There are three ways to d, so whether the crowd is shut in may differ from one to the next.
   var graph =
     small_graph(references + [(:a, :b), (:a, :c), (:a, :e), (:b, :d), (:c, :d), (:e, :d), (:d, :f)])
-  for n in 0..2 * choices.hub_size {
+  for n in 0..2 * exits.hub_size {
     card = "card{n}"
     graph.apply_all([:put(card, :card, ""), :link(hub.name, card), :link(card, back.name)])
   }

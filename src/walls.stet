@@ -29,6 +29,12 @@ pub fn Walls.has_all(self, names: [Text]) -> Bool {
   names.all(name => @has(name))
 }
 
+pub fn Walls.last(self) -> read Text {
+  require @names.size > 0
+
+  @names[@names.size - 1]
+}
+
 pub fn Walls.push(edit self, take name: Text, distance: Length) {
   proved require not @names.has(name)
   claim @names == old @names + [old name]
