@@ -104,7 +104,7 @@ pub fn choices_among(
   edit look_ahead: LookAhead,
   goal: Goal,
   trail: Walls,
-  exits: [Text],
+  take exits: List<Text>,
   left: Int,
 ) -> List<Text> {
   proved require look_ahead.is_right_for(goal) and trail.names.size > 0
