@@ -3,8 +3,9 @@
 // find out, so it's asked once, before the commit, and not each time that the log is replayed. An
 // older log may also have such a merge, and still has to open.
 import ./footprint { Footprint }
-import ./graph { Change, Graph, Refusal, Rejected }
+import ./graph { Change, Graph }
 import ./history { History, all_fit, builds }
+import ./refusal { Refusal, Rejected }
 import ./renames { is_hidden_from }
 import ./stays_due { hides_a_reason, hides_nothing }
 

@@ -2,6 +2,8 @@ import ./batch
 import ./due
 import ./examples { Name }
 import ./model { Line, graph_after, model_after }
+import ./rebuild
+import ./refusal { Refusal, Rejected }
 import ./report
 
 // The card a points to the rule d, and b to its twin e. Only d has changed since they were checked.
@@ -80,7 +82,7 @@ test "a merge of twins is refused when a plain model's is, and else leaves the s
   }
 
   merge(edit graph, "d", "e")
-  expect batch.text_of(graph.as_changes()) == model.export()
+  expect batch.text_of(rebuild.without_checks(graph)) == model.export()
   expect report.neighbors(graph, "e") == model.neighbors(:e)
   list = due.due_list(graph, none)
   expect list.entries.map(entry => list.search.path(entry.route)) == model.first_reasons(none)

@@ -1,7 +1,8 @@
 // A prototype's components and the references between them, in memory. Both a new batch and
 // recovery change a graph only through `Graph.apply`, so they keep the same rules.
-import ./history { History, all_fit, builds, builds_prototype, entry_in, refers_in }
+import ./history { History, all_fit, builds }
 import ./lists { has_no_repeats }
+import ./refusal { Refusal, Rejected }
 
 pub type Kind = card | rule
 
@@ -42,42 +43,6 @@ pub spec fn Change.name_before(self, name: Str) -> Text {
 
 pub spec fn Change.name_after(self, name: Str) -> Text {
   if self is :rename(renamed, new_name) and name == renamed { new_name } else { name }
-}
-
-pub type Refusal =
-  | unknown(name: Text)
-  | other_kind(name: Text, kind: Kind)
-  | not_linked(from: Text, to: Text)
-  | still_referenced(name: Text, sources: List<Text>)
-  | not_a_card(name: Text)
-  | same_name(name: Text)
-  | name_taken(name: Text)
-  // Only a new batch is refused for this; see admit.stet.
-  | hides_change(name: Text, twin: Text, cards: List<Text>)
-
-// The change at this index is the first that doesn't fit.
-pub data Rejected { index: Size, refusal: Refusal }
-
-pub fn Refusal.message(self) -> Text {
-  match self {
-    :unknown(name) => "there's no card or rule named {name}"
-    :other_kind(name, kind) => "{name} is already a {kind.name}"
-    :not_linked(from, to) => "{from} doesn't point to {to}"
-    :still_referenced(name, sources) => "{name} is still referred to by {first_few(sources)}"
-    :not_a_card(name) => "{name} is a rule, and only cards are checked"
-    :same_name(name) => "{name} can't be renamed to itself"
-    :name_taken(name) =>
-      "{name} is taken, and only rules with the same text that point to the same things can merge"
-    :hides_change(name, twin, cards) =>
-      "this merge would hide a change to {name} from {first_few(cards)}; "
-        + "before it, put `checked CARD` for each such card, or `changed {twin}`"
-  }
-}
-
-fn first_few(names: [Text]) -> Text {
-  shown = names.first_items(5)
-  more = if shown.size < names.size { " and {names.size - shown.size} more" } else { "" }
-  shown.join(", ") + more
 }
 
 // A card was checked by its own name. It may have been checked again since, or deleted.
@@ -628,53 +593,4 @@ spec fn Graph.differs_only_in_references(self, before: Graph) -> Bool {
     @entry(name) == before.entry(name)
       and if @has(name) { @components[name].has_times_of(before.components[name]) }
   }
-}
-
-// Returns changes that build this graph from an empty one, in order of their names. They check
-// no card.
-pub fn Graph.as_changes(self) -> List<Change> {
-  claim builds_prototype(result, self)
-  claim every change in result { change is :put(_, _, _) | :link(_, _) }
-
-  names = @components.keys().sorted()
-  var changes = List<Change>()
-  for done, name in names {
-    invariant all_fit(changes)
-    invariant every change in changes { change is :put(_, _, _) }
-    invariant every other: Text {
-      entry_in(changes, other) == if names[..done].has(other) { @entry(other) } else { none }
-    }
-
-    invariant every from: Text, to: Text { not refers_in(changes, from, to) }
-
-    spec before = changes
-    changes.push(:put(name, @components[name].kind, @components[name].text))
-    prove changes[..changes.size - 1] == before
-  }
-
-  for done, from in names {
-    invariant every change in changes { change is :put(_, _, _) | :link(_, _) }
-    invariant all_fit(changes) and every name: Text { entry_in(changes, name) == @entry(name) }
-    invariant every source: Text, target: Text {
-      refers_in(changes, source, target) == (names[..done].has(source) and @refers(source, target))
-    }
-
-    targets = @targets(from).sorted()
-    for linked, to in targets {
-      invariant every change in changes { change is :put(_, _, _) | :link(_, _) }
-      invariant all_fit(changes) and every name: Text { entry_in(changes, name) == @entry(name) }
-      invariant every source: Text, target: Text {
-        refers_in(changes, source, target)
-          == ((names[..done].has(source) and @refers(source, target))
-            or (source == from and targets[..linked].has(target)))
-      }
-
-      spec before = changes
-      prove @refers(from, to) and @has(to)
-      changes.push(:link(from, to))
-      prove changes[..changes.size - 1] == before
-    }
-  }
-
-  changes
 }

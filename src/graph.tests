@@ -1,4 +1,6 @@
 import ./examples { Part, prototype_of }
+import ./rebuild
+import ./refusal { Refusal }
 
 fn graph_of(changes: [Change]) -> Graph {
   var graph = Graph.new()
@@ -40,9 +42,6 @@ test "each refusal says what's wrong" {
   expect graph.apply(:rename("burn", "burn")) fails Refusal.same_name("burn")
   expect graph.apply(:rename("burn", "fireball")) fails Refusal.name_taken("fireball")
 }
-
-expect Refusal.still_referenced("turn", ["a", "b", "c", "d", "e", "f", "g"]).message()
-  == "turn is still referred to by a, b, c, d, e and 2 more"
 
 test "a deleted component takes its own references with it, even one to itself" {
   var graph = fireball_and_burn()
@@ -185,6 +184,6 @@ test "a graph's changes build the same graph" (steps: List<Step>) {
       continue
     }
 
-    expect prototype_of(graph_of(graph.as_changes())) == prototype_of(graph)
+    expect prototype_of(graph_of(rebuild.without_checks(graph))) == prototype_of(graph)
   }
 }

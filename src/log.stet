@@ -7,9 +7,10 @@
 import bytes { Bytes }
 import crc
 import ./admit
-import ./checks
-import ./graph { Change, Graph, Rejected }
+import ./graph { Change, Graph }
 import ./history { History, all_fit, are_alike, builds }
+import ./rebuild
+import ./refusal { Rejected }
 
 pub data Head {
   batches: Size = 0,        // how many have ever been committed
@@ -279,7 +280,7 @@ fn snapshot_of(head: Head, graph: Graph) -> Update {
     if builds(past.changes, graph) { result.head.holds(result.record, past.changes) }
   }
 
-  changes = checks.with_checks(graph)
+  changes = rebuild.with_checks(graph)
   record = record_of(changes)
   next = head.with_snapshot(record)
   prove every past: History {

@@ -3,13 +3,14 @@ import cli
 import io
 import system
 import ./batch
-import ./checks
 import ./due
-import ./graph { Graph, Refusal, Rejected }
+import ./graph { Graph }
 import ./log
 import ./paths
 import ./reach { Length }
 import ./reasons
+import ./rebuild
+import ./refusal { Refusal, Rejected }
 import ./report
 import ./store
 
@@ -117,7 +118,8 @@ fn print_reasons(graph: Graph, card: Str, limit: Length?) {
 }
 
 fn print_export(graph: Graph, export: Export) {
-  print(batch.text_of(if export.checks { checks.with_checks(graph) } else { graph.as_changes() }))
+  changes = if export.checks { rebuild.with_checks(graph) } else { rebuild.without_checks(graph) }
+  print(batch.text_of(changes))
 }
 
 fn commit(folder: Path, file: Path?) {

@@ -1,8 +1,9 @@
 // A slow and obvious prototype, written from README.md, to compare the commands' output with.
-import ./examples { Name, model_paths }
 import ./admit
 import ./batch
-import ./graph { Graph, Rejected }
+import ./examples { Name, model_paths }
+import ./graph { Graph }
+import ./refusal { Rejected }
 
 pub type Sort = card | rule
 pub type Wording = blank | short | other

@@ -6,54 +6,54 @@
 import ./graph { Graph }
 import ./reach { Length }
 
-// A component's place in the order of names, so Ids compare as their names do.
-type Id = u32
+// A component's place in the order of names, so Ranks compare as their names do.
+type Rank = u32
 
 // The best way that's known from a component: how far it is, and which component comes next.
-data Way { distance: u32, next: Id }
+data Way { distance: u32, next: Rank }
 
 const no_way = Way { distance: u32.max_value(), next: 0 }
 
 // A component on a path that was found, and the index of the step after it.
-data Step { id: Id, next: Size }
+data Step { rank: Rank, next: Size }
 
 pub type Route { pub readonly length: Length, first_step: Size }
 
 pub type Nearest {
   graph: read Graph,
   names: List<Text>,
-  ids: Map<Text, Id>,
+  ranks: Map<Text, Rank>,
   is_included: List<Bool>,
-  sources: List<List<Id>>,  // those that are included
+  sources: List<List<Rank>>,  // those that are included
   ways: List<Way>,
 
   // By distance, the components whose sources haven't been told of it. None is nearer than `level`.
-  waiting: List<List<Id>> = [],
+  waiting: List<List<Rank>> = [],
   waiting_count: Size = 0,
   level: Size = 0,
 
   // Routes share their steps, since their whole paths may not fit in memory.
   steps: List<Step> = [],
-  steps_in_use: Map<Id, Size> = Map(),  // those that no new target can have made out of date
+  steps_in_use: Map<Rank, Size> = Map(),  // those that no new target can have made out of date
 }
 
 pub fn Nearest.new(graph: Graph) -> Nearest {
   names = graph.components.keys().sorted()
-  var ids = Map<Text, Id>()
-  for id, name in names { ids[name] = Id(id) }
+  var ranks = Map<Text, Rank>()
+  for rank, name in names { ranks[name] = Rank(rank) }
   Nearest {
     graph,
     is_included: List.filled(names.size, false),
-    sources: List.filled(names.size, List<Id>()),
+    sources: List.filled(names.size, List<Rank>()),
     ways: List.filled(names.size, no_way),
     names,
-    ids,
+    ranks,
   }
 }
 
 pub fn Nearest.add_target(edit self, name: Str) {
-  id = @ids[name]
-  @offer(id, Way { distance: 0, next: id })
+  rank = @ranks[name]
+  @offer(rank, Way { distance: 0, next: rank })
   @steps_in_use = Map()
 }
 
@@ -61,39 +61,42 @@ pub fn Nearest.add_target(edit self, name: Str) {
 pub fn Nearest.route_from(edit self, name: Str, limit: Length?) -> Route? {
   claim if limit is none { result is not none }
 
-  id = @ids[name]
-  if @ways[id].distance > 0 { @include_all_from(id) }
-  while @level < @ways[id].distance {
+  rank = @ranks[name]
+  if @ways[rank].distance > 0 { @include_all_from(rank) }
+  while @level < @ways[rank].distance {
     if limit is some(most) and @level >= most { return none }
     @search_one_level()
   }
 
-  length = @ways[id].distance
+  length = @ways[rank].distance
   if limit is some(most) and length > most { return none }
-  Route { length, first_step: @record_steps(id) }
+  Route { length, first_step: @record_steps(rank) }
 }
 
 // Takes the way if it's shorter than the component's own, or as short and by an earlier name.
-fn Nearest.offer(edit self, id: Id, way: Way) {
-  edit known = @ways[id]
+fn Nearest.offer(edit self, rank: Rank, way: Way) {
+  edit known = @ways[rank]
   if way.distance == known.distance { known.next = min(known.next, way.next) }
   if way.distance >= known.distance { return }
 
   known = way
   if @waiting.size == way.distance { @waiting.push([]) }
-  @waiting[way.distance].push(id)
+  @waiting[way.distance].push(rank)
   @waiting_count += 1
   @level = min(@level, way.distance)
 }
 
-fn Nearest.include_all_from(edit self, start: Id) {
-  var stack: List<Id> = [start]
-  while stack.pop() is some(id) {
-    if replace(edit @is_included[id], true) { continue }
-    for name in @graph.targets(@names[id]) {
-      next = @ids[name]
-      @sources[next].push(id)
-      if @ways[next] != no_way { @offer(id, Way { distance: @ways[next].distance + 1, next }) }
+fn Nearest.include_all_from(edit self, start: Rank) {
+  var stack: List<Rank> = [start]
+  while stack.pop() is some(rank) {
+    if replace(edit @is_included[rank], true) { continue }
+    for name in @graph.targets(@names[rank]) {
+      next = @ranks[name]
+      @sources[next].push(rank)
+      if @ways[next] != no_way {
+        @offer(rank, Way { distance: @ways[next].distance + 1, next })
+      }
+
       stack.push(next)
     }
   }
@@ -104,10 +107,10 @@ fn Nearest.search_one_level(edit self) {
   frontier = replace(edit @waiting[@level], [])
   @waiting_count -= frontier.size
 
-  for id in frontier {
-    if @ways[id].distance != @level { continue }
-    way = Way { distance: u32(@level + 1), next: id }
-    for at in 0..@sources[id].size { @offer(@sources[id][at], way) }
+  for rank in frontier {
+    if @ways[rank].distance != @level { continue }
+    way = Way { distance: u32(@level + 1), next: rank }
+    for at in 0..@sources[rank].size { @offer(@sources[rank][at], way) }
   }
 
   @level += 1
@@ -115,18 +118,21 @@ fn Nearest.search_one_level(edit self) {
 
 // Otherwise a component that keeps coming nearer could be left waiting at thousands of distances.
 fn Nearest.drop_those_that_came_nearer(edit self) {
-  for distance, edit ids in @waiting { ids = ids.filter(id => @ways[id].distance == distance) }
-  @waiting_count = @waiting.sum(ids => ids.size)
+  for distance, edit ranks in @waiting {
+    ranks = ranks.filter(rank => @ways[rank].distance == distance)
+  }
+
+  @waiting_count = @waiting.sum(ranks => ranks.size)
 }
 
 // Returns the index of the component's own step.
-fn Nearest.record_steps(edit self, start: Id) -> Size {
-  var id = start
-  while not @steps_in_use.has(id) {
-    @steps_in_use[id] = @steps.size
-    next = @ways[id].next
-    @steps.push(Step { id, next: @steps_in_use.get(next) else (@steps.size + 1) })
-    id = next
+fn Nearest.record_steps(edit self, start: Rank) -> Size {
+  var rank = start
+  while not @steps_in_use.has(rank) {
+    @steps_in_use[rank] = @steps.size
+    next = @ways[rank].next
+    @steps.push(Step { rank, next: @steps_in_use.get(next) else (@steps.size + 1) })
+    rank = next
   }
 
   @steps_in_use[start]
@@ -136,7 +142,7 @@ fn Nearest.record_steps(edit self, start: Id) -> Size {
 pub fn Nearest.path(self, route: Route) -> List<Text> {
   var path = List<Text>(), at = route.first_step
   for _ in 0..=route.length {
-    path.push(@names[@steps[at].id])
+    path.push(@names[@steps[at].rank])
     at = @steps[at].next
   }
 

@@ -49,7 +49,7 @@ test "cards that keep coming nearer don't pile up, and none is forgotten" {
   for n in reverse 0..49 {
     nearest.add_target("r{n}")
     expect nearest.route_from("c0", none)?.length == n + 1
-    expect nearest.waiting.sum(ids => ids.size) <= 3 * graph.components.size
+    expect nearest.waiting.sum(ranks => ranks.size) <= 3 * graph.components.size
   }
 
   expect nearest.route_from("far", none)?.length == 2

@@ -4,9 +4,10 @@
 // there can be far more of them than fit in memory.
 import ./choices { Chooser }
 import ./goal { Goal }
-import ./graph { Graph, Refusal }
-import ./reach { Length, is_walk_to }
+import ./graph { Graph }
 import ./lists { has_no_repeats }
+import ./reach { Length, is_walk_to }
+import ./refusal { Refusal }
 import ./walls { Walls }
 
 // What a query asks for. The path's length is its number of references.

@@ -1,5 +1,6 @@
-import ./exits
 import ./examples { Name, model_paths, small_graph }
+import ./exits
+import ./refusal { Refusal }
 
 fn all_paths(graph: Graph, from: Str, to: Str, limit: Length) -> List<List<Text>> {
   var search = Search(graph, from, to, limit), found = List<List<Text>>()

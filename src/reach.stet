@@ -1,5 +1,6 @@
 // Finds what leads to a component, by following references backward.
-import ./graph { Graph, Refusal }
+import ./graph { Graph }
+import ./refusal { Refusal }
 
 // A number of references.
 pub type Length = Int where it >= 0, "can't be negative"

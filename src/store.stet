@@ -8,9 +8,10 @@
 import file_changes
 import file_trees
 import io
-import ./graph { Change, Graph, Rejected }
+import ./graph { Change, Graph }
 import ./history { History, builds }
 import ./log { Head, Update }
+import ./refusal { Rejected }
 
 pub data NotAStore {}
 pub data FolderInUse {}

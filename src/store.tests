@@ -2,6 +2,7 @@ import file_details
 import system { FakeDisk }
 import unix
 import ./examples { prototype_of }
+import ./refusal { Rejected }
 
 with Fs, Disk, FileInfo, FileControl = FakeDisk.new()
 

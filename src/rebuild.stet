@@ -1,6 +1,57 @@
-// Writes a graph's checks as changes, for compaction and `export --checks`.
+// Turns a graph back into changes that build it, for `export` and for compaction.
 import ./graph { Change, Graph, Time, never_checked }
-import ./history { builds, builds_prototype, has_seen_in }
+import ./history { all_fit, builds, builds_prototype, entry_in, has_seen_in, refers_in }
+
+// Returns changes that build this graph from an empty one, in order of their names. They check
+// no card.
+pub fn without_checks(graph: Graph) -> List<Change> {
+  claim builds_prototype(result, graph)
+  claim every change in result { change is :put(_, _, _) | :link(_, _) }
+
+  names = graph.components.keys().sorted()
+  var changes = List<Change>()
+  for done, name in names {
+    invariant all_fit(changes)
+    invariant every change in changes { change is :put(_, _, _) }
+    invariant every other: Text {
+      entry_in(changes, other) == if names[..done].has(other) { graph.entry(other) } else { none }
+    }
+
+    invariant every from: Text, to: Text { not refers_in(changes, from, to) }
+
+    spec before = changes
+    changes.push(:put(name, graph.components[name].kind, graph.components[name].text))
+    prove changes[..changes.size - 1] == before
+  }
+
+  for done, from in names {
+    invariant every change in changes { change is :put(_, _, _) | :link(_, _) }
+    invariant all_fit(changes) and every name: Text { entry_in(changes, name) == graph.entry(name) }
+    invariant every source: Text, target: Text {
+      refers_in(changes, source, target)
+        == (names[..done].has(source) and graph.refers(source, target))
+    }
+
+    targets = graph.targets(from).sorted()
+    for linked, to in targets {
+      invariant every change in changes { change is :put(_, _, _) | :link(_, _) }
+      invariant all_fit(changes)
+        and every name: Text { entry_in(changes, name) == graph.entry(name) }
+      invariant every source: Text, target: Text {
+        refers_in(changes, source, target)
+          == ((names[..done].has(source) and graph.refers(source, target))
+            or (source == from and targets[..linked].has(target)))
+      }
+
+      spec before = changes
+      prove graph.refers(from, to) and graph.has(to)
+      changes.push(:link(from, to))
+      prove changes[..changes.size - 1] == before
+    }
+  }
+
+  changes
+}
 
 // A component's last change, or a card's last check. A check has seen the change of its own Time,
 // so in sorted order it comes after that.
@@ -16,7 +67,7 @@ fn Mark.change(self) -> Change {
 pub fn with_checks(graph: Graph) -> List<Change> {
   claim builds(result, graph)
 
-  var changes = graph.as_changes()
+  var changes = without_checks(graph)
   prove every card: Text, name: Text { not has_seen_in(changes, card, name) } by {
     history.nothing_is_seen_without_checks(changes, card, name)
   }

@@ -3,7 +3,7 @@ import ./model { Line, graph_after }
 
 test "a graph that was never checked is written as it always was" {
   graph = graph_after([:put(:a, :card, :short), :changed(:a)])
-  expect with_checks(graph) == graph.as_changes()
+  expect with_checks(graph) == without_checks(graph)
 }
 
 test "only the last change and the last check are written, in their order" {
@@ -17,7 +17,7 @@ test "only the last change and the last check are written, in their order" {
     :changed(:b),
   ])
   expect with_checks(graph)
-    == graph.as_changes()
+    == without_checks(graph)
       + [:checked("b"), :checked("c"), :changed("d"), :checked("a"), :changed("b")]
 }
 
@@ -28,7 +28,7 @@ test "with its checks, a graph is built again with all that each card has seen" 
   var rebuilt = Graph.new()
   rebuilt.apply_all(with_checks(graph))
 
-  expect rebuilt.as_changes() == graph.as_changes()
+  expect without_checks(rebuilt) == without_checks(graph)
   for card in Name.all {
     for name in Name.all {
       expect rebuilt.has_seen(card.name, name.name) == graph.has_seen(card.name, name.name)
