@@ -2,6 +2,7 @@
 //
 // A merge can hide a change only from a card that was last checked between the two rules' changes.
 // Most merges of a batch ask about the same cards, so what those lead to is found once, and kept.
+import ./check_log { Span, cards_checked_in, had_a_check, is_checked_in }
 import ./graph { Change, Graph, Time, never_checked }
 import ./reach { Steps, leads_to, reaches }
 
@@ -24,7 +25,7 @@ pub spec fn Footprint.is_right_for(self, graph: Graph) -> Bool {
   (@since >= @until or (never_checked < @since and @until <= graph.now))
     and is_closed(graph, @names)
     and every card: Text {
-      if graph.is_checked_in(card, @since, @until) { @names.has(card) }
+      if is_checked_in(graph, card, Span { since: @since, until: @until }) { @names.has(card) }
     }
 }
 
@@ -50,10 +51,11 @@ pub fn Footprint.cards_leading_to(
   proved require @is_right_for(graph)
   claim @is_right_for(graph)
   claim every card: Text {
-    result.has(card) == (graph.is_checked_in(card, since, until) and reaches(graph, card, name))
+    result.has(card)
+      == (is_checked_in(graph, card, Span { since, until }) and reaches(graph, card, name))
   }
 
-  if not graph.had_a_check(since, until) { return [] }
+  if not had_a_check(graph, Span { since, until }) { return [] }
 
   // It takes a pass over the graph to start afresh, or to take in a `checked-all`. So those wait
   // until the searches have cost as much.
@@ -74,7 +76,7 @@ pub fn Footprint.cards_leading_to(
 
   sources = reach.all_leading_to(graph, name).keys()
   @searched += sources.size
-  sources.filter(card => graph.is_checked_in(card, since, until))
+  sources.filter(card => is_checked_in(graph, card, Span { since, until }))
 }
 
 fn Footprint.would_take_in(self, time: Time, since: Time, until: Time) -> Bool {
@@ -92,8 +94,8 @@ fn Footprint.widen(edit self, graph: Graph, since: Time, until: Time) {
     @until = since
   }
 
-  add_with_targets(edit @names, graph, graph.cards_checked_in(since, @since))
-  add_with_targets(edit @names, graph, graph.cards_checked_in(@until, until))
+  add_with_targets(edit @names, graph, cards_checked_in(graph, Span { since, until: @since }))
+  add_with_targets(edit @names, graph, cards_checked_in(graph, Span { since: @until, until }))
   @since = min(@since, since)
   @until = max(@until, until)
 }

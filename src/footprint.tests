@@ -37,6 +37,6 @@ fn compare(edit footprint: Footprint, graph: Graph, name: Str, since: Time, unti
   expect footprint.cards_leading_to(graph, name, since, until).sorted()
     == reach.all_leading_to(graph, name)
       .keys()
-      .filter(card => graph.is_checked_in(card, since, until))
+      .filter(card => is_checked_in(graph, card, Span { since, until }))
       .sorted()
 }

@@ -1,5 +1,6 @@
 // A prototype's components and the references between them, in memory. Both a new batch and
 // recovery change a graph only through `Graph.apply`, so they keep the same rules.
+import ./check_log { Check, CheckLog }
 import ./history { History, all_fit, builds }
 import ./lists { has_no_repeats }
 import ./refusal { Refusal, Rejected }
@@ -45,16 +46,15 @@ pub spec fn Change.name_after(self, name: Str) -> Text {
   if self is :rename(renamed, new_name) and name == renamed { new_name } else { name }
 }
 
-// A card was checked by its own name. It may have been checked again since, or deleted.
-data Check { time: Time, card: Id }
-
 pub type Graph {
   pub readonly components: Map<Text, Component> = Map(),
   pub readonly names: List<Text> = [],  // by Id, including those that are no longer in use
   pub readonly now: Time = 0,
   // This is kept once, and not on each card, since every command replays every `checked-all`.
   pub readonly all_checked_at: Time = never_checked,
-  checks: List<Check> = [],  // oldest first
+  // A query asks when a card was checked, and a merge asks which cards were checked when. So each
+  // check by name is here as well as on its card.
+  pub readonly check_log: CheckLog = CheckLog(),
 }
   claim every name: Text {
     if @components.has(name) { @names.get(@components[name].id) == name }
@@ -64,17 +64,10 @@ pub type Graph {
   claim @all_checked_at <= @now and every name: Text {
     if @components.has(name) { @components[name].is_as_of(@now) }
   }
-  claim are_in_order(@checks)
-    and every check in @checks { check.time <= @now and check.card < @names.size }
+  claim every check in @check_log.checks { check.time <= @now and check.card < @names.size }
   claim every name: Text {
-    if @components.has(name) { @components[name].has_its_check_in(@checks) }
+    if @components.has(name) { @components[name].has_its_check_in(@check_log.checks) }
   }
-
-spec fn are_in_order(checks: [Check]) -> Bool {
-  every later in 0..checks.size {
-    every earlier in 0..later { checks[earlier].time <= checks[later].time }
-  }
-}
 
 spec fn Component.has_its_check_in(self, checks: [Check]) -> Bool {
   @kind is :rule
@@ -131,45 +124,6 @@ pub fn Graph.is_card(self, name: Str) -> Bool {
 pub fn Graph.last_check(self, card: Component) -> Time {
   if card.added_at > @all_checked_at { return card.checked_at }
   max(card.checked_at, @all_checked_at)
-}
-
-// The card's last check was at `since` or later, and before `until`.
-pub fn Graph.is_checked_in(self, card: Str, since: Time, until: Time) -> Bool {
-  @is_card(card) and since <= @last_check(@components[card]) < until
-}
-
-// Whether there was any check in that span, even one that a later check has replaced.
-pub fn Graph.had_a_check(self, since: Time, until: Time) -> Bool {
-  require since > never_checked
-  claim every card: Text {
-    if @is_checked_in(card, since, until) { result }
-  }
-
-  since <= @all_checked_at < until or not checks_in(@checks, since, until).is_empty()
-}
-
-// Returns the cards whose last check was in that span. One may be listed more than once.
-pub fn Graph.cards_checked_in(self, since: Time, until: Time) -> List<Text> {
-  require since > never_checked
-  claim every card: Text { result.has(card) == @is_checked_in(card, since, until) }
-
-  candidates = if since <= @all_checked_at < until {
-    @components.keys()
-  } else {
-    checks_in(@checks, since, until).map(check => copy @names[check.card])
-  }
-
-  candidates.filter(card => @is_checked_in(card, since, until))
-}
-
-fn checks_in(checks: [Check], since: Time, until: Time) -> [Check] {
-  proved require are_in_order(checks)
-  claim every check: Check {
-    result.has(check) == (checks.has(check) and since <= check.time < until)
-  }
-
-  early = checks[..checks.partition_point(check => check.time < until)]
-  early[early.partition_point(check => check.time < since)..]
 }
 
 // The card has been checked since the component last changed, whether or not it leads there.
@@ -475,7 +429,7 @@ fn Graph.detach(edit self, from: Str, to: Str) {
 }
 
 fn Graph.check(edit self, card: Str) {
-  @checks.push(Check { time: @now, card: @card(card).id })
+  @check_log.add(Check { time: @now, card: @card(card).id })
   @components[card].checked_at = @now
 }
 
