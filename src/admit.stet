@@ -2,6 +2,7 @@
 // would if the card has seen the rule that stays, but not the one that goes. That takes a search to
 // find out, so it's asked once, before the commit, and not each time that the log is replayed. An
 // older log may also have such a merge, and still has to open.
+import ./check_log { Span }
 import ./footprint { Footprint }
 import ./graph { Change, Graph }
 import ./history { History, all_fit, builds }
@@ -85,7 +86,7 @@ fn cards_hidden_from(graph: Graph, edit footprint: Footprint, change: Change) ->
   :rename(name, twin) = change else return []
   if not (graph.has(name) and graph.has(twin)) { return [] }
 
-  since = graph.components[twin].changed_at
-  until = graph.components[name].changed_at
-  footprint.cards_leading_to(graph, name, since, until)
+  // A check in this span has seen the twin, and not the rule. It's empty if the twin changed later.
+  span = Span { since: graph.components[twin].changed_at, until: graph.components[name].changed_at }
+  footprint.cards_leading_to(graph, name, span)
 }

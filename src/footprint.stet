@@ -3,14 +3,13 @@
 // A merge can hide a change only from a card that was last checked between the two rules' changes.
 // Most merges of a batch ask about the same cards, so what those lead to is found once, and kept.
 import ./check_log { Span, cards_checked_in, had_a_check, is_checked_in }
-import ./graph { Change, Graph, Time, never_checked }
+import ./graph { Change, Graph, never_checked }
 import ./reach { Steps, leads_to, reaches }
 
-// `names` has each card that was last checked at `since` or later and before `until`, and all that
-// those lead to. It may have others too.
+// `names` has each card that was last checked in the span, and all that those lead to. It may have
+// others too.
 pub type Footprint {
-  since: Time = 0,
-  until: Time = 0,
+  span: Span? = none,  // until it's first asked
   names: Set<Text> = Set(),
   searched: Int = 0,  // how many components have been searched in spite of it
 }
@@ -22,11 +21,16 @@ pub fn Footprint.new() -> Footprint {
 }
 
 pub spec fn Footprint.is_right_for(self, graph: Graph) -> Bool {
-  (@since >= @until or (never_checked < @since and @until <= graph.now))
-    and is_closed(graph, @names)
-    and every card: Text {
-      if is_checked_in(graph, card, Span { since: @since, until: @until }) { @names.has(card) }
+  is_closed(graph, @names)
+    and if @span is some(span) {
+      never_checked < span.since and span.until <= graph.now and @covers(graph, span)
     }
+}
+
+spec fn Footprint.covers(self, graph: Graph, span: Span) -> Bool {
+  every card: Text {
+    if is_checked_in(graph, card, span) { @names.has(card) }
+  }
 }
 
 // They're all components, and no reference leads out of them.
@@ -39,65 +43,61 @@ spec fn is_closed(graph: Graph, names: Set<Text>) -> Bool {
     }
 }
 
-// Returns the cards that lead to a component, of those that were last checked in this span.
-pub fn Footprint.cards_leading_to(
-  edit self,
-  graph: Graph,
-  name: Str,
-  since: Time,
-  until: Time,
-) -> List<Text> {
-  require graph.has(name), since > never_checked, until <= graph.now
+// Returns the cards that lead to a component, of those that were last checked in the asked span.
+pub fn Footprint.cards_leading_to(edit self, graph: Graph, name: Str, asked: Span) -> List<Text> {
+  require graph.has(name), asked.since > never_checked, asked.until <= graph.now
   proved require @is_right_for(graph)
   claim @is_right_for(graph)
   claim every card: Text {
-    result.has(card)
-      == (is_checked_in(graph, card, Span { since, until }) and reaches(graph, card, name))
+    result.has(card) == (is_checked_in(graph, card, asked) and reaches(graph, card, name))
   }
 
-  if not had_a_check(graph, Span { since, until }) { return [] }
-
-  // It takes a pass over the graph to start afresh, or to take in a `checked-all`. So those wait
-  // until the searches have cost as much.
-  is_worth_a_pass = @searched > graph.components.size
-  if is_worth_a_pass { self = Footprint() }
-  if is_worth_a_pass or not @would_take_in(graph.all_checked_at, since, until) {
-    @widen(graph, since, until)
-    if not @names.has(name) {
-      prove every card: Text, steps: Steps {
-        if @names.has(card) { not leads_to(graph, card, name, steps.count) }
-      } by {
-        nothing_leads_out(graph, @names, card, name, steps.count)
-      }
-
-      return []
+  if not had_a_check(graph, asked) { return [] }
+  if @try_to_cover(graph, asked) and not @names.has(name) {
+    prove every card: Text, steps: Steps {
+      if @names.has(card) { not leads_to(graph, card, name, steps.count) }
+    } by {
+      nothing_leads_out(graph, @names, card, name, steps.count)
     }
+
+    return []
   }
 
   sources = reach.all_leading_to(graph, name).keys()
   @searched += sources.size
-  sources.filter(card => is_checked_in(graph, card, Span { since, until }))
+  sources.filter(card => is_checked_in(graph, card, asked))
 }
 
-fn Footprint.would_take_in(self, time: Time, since: Time, until: Time) -> Bool {
-  if @since >= @until { return since <= time < until }
-  since <= time < @since or @until <= time < until
-}
-
-fn Footprint.widen(edit self, graph: Graph, since: Time, until: Time) {
-  require since > never_checked, until <= graph.now
+// Takes in the cards of the asked span, and returns true, unless that isn't worth its cost yet.
+//
+// Two things take a pass over the whole graph. One is to take in a `checked-all`, which may be the
+// last check of any card. The other is to start afresh, which sheds the cards of earlier spans that
+// may be what keeps forcing a search. Both wait until the searches have cost as much as a pass.
+fn Footprint.try_to_cover(edit self, graph: Graph, asked: Span) -> Bool {
+  require never_checked < asked.since < asked.until <= graph.now
   proved require @is_right_for(graph)
-  claim @is_right_for(graph) and @since <= since and until <= @until
+  claim @is_right_for(graph) and if result { @covers(graph, asked) }
 
-  if @since >= @until {
-    @since = since
-    @until = since
+  if @searched > graph.components.size {
+    self = Footprint()
+  } else if @gaps_to(asked).any(gap => gap.has(graph.all_checked_at)) {
+    return false
   }
 
-  add_with_targets(edit @names, graph, cards_checked_in(graph, Span { since, until: @since }))
-  add_with_targets(edit @names, graph, cards_checked_in(graph, Span { since: @until, until }))
-  @since = min(@since, since)
-  @until = max(@until, until)
+  [earlier, later] = @gaps_to(asked)
+  add_with_targets(edit @names, graph, cards_checked_in(graph, earlier))
+  add_with_targets(edit @names, graph, cards_checked_in(graph, later))
+  @span = Span { since: earlier.since, until: later.until }
+  true
+}
+
+// What its span has to grow by, before it and after it, to have all of the asked one.
+fn Footprint.gaps_to(self, asked: Span) -> [Span; 2] {
+  span = @span else Span { since: asked.since, until: asked.since }
+  [
+    Span { since: min(asked.since, span.since), until: span.since },
+    Span { since: span.until, until: max(asked.until, span.until) },
+  ]
 }
 
 // Catches up with a change that the graph has just had. A new check is never within the span.

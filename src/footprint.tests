@@ -20,7 +20,7 @@ test "whatever was asked and changed before, it finds the cards that a new searc
       :checked(card) => :checked(card)
       :ask(name, since, until) => {
         if graph.has(name.name) {
-          compare(edit footprint, graph, name.name, since, min(until, graph.now))
+          compare(edit footprint, graph, name.name, Span { since, until: min(until, graph.now) })
         }
 
         continue
@@ -33,10 +33,10 @@ test "whatever was asked and changed before, it finds the cards that a new searc
   }
 }
 
-fn compare(edit footprint: Footprint, graph: Graph, name: Str, since: Time, until: Time) {
-  expect footprint.cards_leading_to(graph, name, since, until).sorted()
+fn compare(edit footprint: Footprint, graph: Graph, name: Str, span: Span) {
+  expect footprint.cards_leading_to(graph, name, span).sorted()
     == reach.all_leading_to(graph, name)
       .keys()
-      .filter(card => is_checked_in(graph, card, Span { since, until }))
+      .filter(card => is_checked_in(graph, card, span))
       .sorted()
 }
