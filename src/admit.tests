@@ -22,18 +22,18 @@ fn due_names(graph: Graph) -> List<Text> {
 
 test "a merge is refused if it would take away a card's only reason" {
   var graph = with_changed_twin([])
-  expect merge(edit graph, "d", "e") fails Refusal.hides_change("d", "e", ["a"])
+  expect merge(edit graph, "d", "e") fails Refusal.loses_a_reason("d", "e", ["a"])
 }
 
 test "so it is if the card leads there by way of a rule, or points to both" {
   links: List<Line> = each([:link(:a, :f), :link(:f, :d)], [:link(:a, :d), :link(:a, :e)])
   var graph = graph_after([Line.put(:f, :rule, :blank)] + links + [:checked_all, :changed(:d)])
-  expect merge(edit graph, "d", "e") fails Refusal.hides_change("d", "e", ["a"])
+  expect merge(edit graph, "d", "e") fails Refusal.loses_a_reason("d", "e", ["a"])
 }
 
 test "so it is if the card has other reasons" {
   var graph = with_changed_twin([:changed(each(:a, :c))])
-  expect merge(edit graph, "d", "e") fails Refusal.hides_change("d", "e", ["a"])
+  expect merge(edit graph, "d", "e") fails Refusal.loses_a_reason("d", "e", ["a"])
 }
 
 fn due_after_merge(lines: [Line]) -> List<Text> {
@@ -77,7 +77,7 @@ test "a merge of twins is refused when a plain model's is, and else leaves the s
     + later.flat_map(step => step.lines())
   var graph = graph_after(lines), model = model_after(lines)
   if model.commit([:rename(:d, :e)]) is none {
-    expect merge(edit graph, "d", "e") fails Refusal.hides_change("d", "e", _)
+    expect merge(edit graph, "d", "e") fails Refusal.loses_a_reason("d", "e", _)
     return
   }
 

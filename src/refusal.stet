@@ -10,7 +10,7 @@ pub type Refusal =
   | same_name(name: Text)
   | name_taken(name: Text)
   // Only a new batch is refused for this; see admit.stet.
-  | hides_change(name: Text, twin: Text, cards: List<Text>)
+  | loses_a_reason(name: Text, twin: Text, cards: List<Text>)
 
 // The change at this index is the first that doesn't fit.
 pub data Rejected { index: Size, refusal: Refusal }
@@ -25,7 +25,7 @@ pub fn Refusal.message(self) -> Text {
     :same_name(name) => "{name} can't be renamed to itself"
     :name_taken(name) =>
       "{name} is taken, and only rules with the same text that point to the same things can merge"
-    :hides_change(name, twin, cards) =>
+    :loses_a_reason(name, twin, cards) =>
       "this merge would hide a change to {name} from {first_few(cards)}; "
         + "before it, put `checked CARD` for each such card, or `changed {twin}`"
   }

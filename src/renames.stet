@@ -1,8 +1,16 @@
 // Proves what a rename does to the cards' reasons. None of this is built into the program.
-import ./due { is_due, is_reason }
+import ./due { is_reason }
 import ./graph { Change, Graph }
 import ./reach { Steps, leads_to, reaches }
-import ./stays_due { checks_or_deletes, hides_nothing }
+
+// After a rename or a merge, each card still has each reason that it had, by their new names.
+pub spec fn keeps_reasons(before: Graph, change: Change, after: Graph) -> Bool {
+  every card: Text, name: Text {
+    if change is :rename(_, _) and is_reason(before, card, name) {
+      is_reason(after, change.name_after(card), change.name_after(name))
+    }
+  }
+}
 
 // After a rename to a free name, each card has just the reasons that it had, by their new names.
 pub proof fn same_reasons(
@@ -24,42 +32,14 @@ pub proof fn same_reasons(
   still_reaches(after, back, before, change.name_after(card), change.name_after(name))
 }
 
-// The change merges one of the card's reasons into a rule that the card has seen.
-pub spec fn is_hidden_from(graph: Graph, change: Change, card: Str) -> Bool {
-  change is :rename(name, twin) and is_reason(graph, card, name) and graph.has_seen(card, twin)
-}
-
-// That's the one way for a change to hide anything.
-pub proof fn only_merges_hide(before: Graph, change: Change, after: Graph) {
-  require before.accepts(change), after.follows(before, change)
-  claim hides_nothing(before, change, after)
-    == every card: Text { not is_hidden_from(before, change, card) }
-
-  if change is :rename(name, _) {
-    prove every card: Text, other: Text {
-      if is_reason(before, card, other) {
-        is_reason(after, change.name_after(card), change.name_after(other))
-          == not (other == name and is_hidden_from(before, change, card))
-      }
-    } by {
-      still_reaches(before, change, after, card, other)
-    }
-  } else {
-    prove every card: Text {
-      if is_due(before, card) and not checks_or_deletes(change, card) { is_due(after, card) }
-    } by {
-      stays_due.until_checked(before, change, after, card)
-    }
-  }
-}
-
-spec fn keeps_references(before: Graph, change: Change, after: Graph) -> Bool {
+pub spec fn keeps_references(before: Graph, change: Change, after: Graph) -> Bool {
   every from: Text, to: Text {
     if before.refers(from, to) { after.refers(change.name_after(from), change.name_after(to)) }
   }
 }
 
-proof fn still_reaches(before: Graph, change: Change, after: Graph, from: Text, to: Text) {
+// If every reference is kept, by its new names, so is every path.
+pub proof fn still_reaches(before: Graph, change: Change, after: Graph, from: Text, to: Text) {
   require keeps_references(before, change, after)
   claim if reaches(before, from, to) {
     reaches(after, change.name_after(from), change.name_after(to))
