@@ -3,22 +3,21 @@
 import itertools
 import os
 import pathlib
-import subprocess
 import tempfile
+
+from harness import PROGRAM, run
 
 README = (pathlib.Path(__file__).resolve().parent.parent / "README.md").read_text()
 STEPS = README.split("## Copying and restoring a store")[1].split("```sh\n")[1].split("```")[0]
 COPY, RESTORE, CHECK = STEPS.splitlines()
 
 TOP = os.getcwd()
-os.symlink(os.environ["PROGRAM"], "cardgraph")
+os.symlink(PROGRAM, "cardgraph")
 os.environ["PATH"] = TOP + os.pathsep + os.environ["PATH"]
 
 
-def run(command, exit_code=0):
-    done = subprocess.run(command, shell=True, capture_output=True, text=True)
-    assert done.returncode == exit_code, (command, done.returncode, done.stderr)
-    return done.stdout
+def shell(line, exit_code=0):
+    return run(["sh", "-c", line], exit_code=exit_code).output
 
 
 def commit(line):
@@ -27,7 +26,7 @@ def commit(line):
 
 def start(layout):
     os.chdir(tempfile.mkdtemp(dir=TOP))
-    run(f"cardgraph game init && {commit('card a')} && {layout}")
+    shell(f"cardgraph game init && {commit('card a')} && {layout}")
 
 
 LAYOUTS = [
@@ -47,7 +46,7 @@ MISHAPS = [
 
 
 def contents(store):
-    return run(f"cardgraph {store} status && cardgraph {store} export --checks")
+    return shell(f"cardgraph {store} status && cardgraph {store} export --checks")
 
 
 # However the store is reached, and whatever happens to it, the backup holds what it held.
@@ -55,16 +54,16 @@ for layout, mishap in itertools.product(LAYOUTS, MISHAPS):
     print(layout, "|", mishap)
     start(layout)
     saved, place = contents("game"), os.path.realpath("game")
-    run(COPY)
-    run(mishap)
+    shell(COPY)
+    shell(mishap)
     assert contents("backup") == saved
 
     # A second copy under that name mustn't pass for a backup, or spoil the first.
-    run(COPY, exit_code=1)
+    shell(COPY, exit_code=1)
     assert contents("backup") == saved
 
-    run(RESTORE)
-    assert "cards 1\n" in run(CHECK)
+    shell(RESTORE)
+    assert "cards 1\n" in shell(CHECK)
     assert contents("game") == saved and os.path.realpath("game") == place
-    run(commit("card b"))
+    shell(commit("card b"))
     assert contents("backup") == saved

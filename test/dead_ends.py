@@ -2,35 +2,23 @@
 """Checks that `paths` is quick where a crowd of cards leads to few paths, or to none."""
 import collections
 import itertools
-import os
 import random
-import subprocess
 
-PROGRAM = os.environ["PROGRAM"]
+from harness import Store, along
+
 SECONDS = 20  # Each query needs one or two. A pass over the crowd for each card takes minutes.
 CARDS = [f"c{n:05}" for n in range(60_000)]
 rng = random.Random(1)
-stores = (f"game{n}" for n in itertools.count())
-
-
-def run(*arguments, batch=None, timeout=None):
-    done = subprocess.run([PROGRAM, *arguments], input=batch, timeout=timeout, check=True, capture_output=True, text=True)
-    return done.stdout.splitlines()
 
 
 def check(links, limit, paths):
     """Checks that these are all the paths from `start` to `win`."""
-    store = next(stores)
     lines = [f"card {name}" for name in sorted({name for link in links for name in link})]
     lines += [f"link {source} {target}" for source, target in links]
-    run(store, "init")
-    run(store, "commit", batch="\n".join(lines + ["end"]))
-    found = run(store, "paths", "start", "win", "--max", str(limit), timeout=SECONDS)
-    assert found == [" -> ".join(path) for path in sorted(paths)], store
-
-
-def along(names):
-    return list(zip(names, names[1:]))
+    store = Store()
+    store.commit(lines)
+    found = store.query("paths", "start", "win", "--max", str(limit), seconds=SECONDS)
+    assert found == [" -> ".join(path) for path in sorted(paths)], store.folder
 
 
 # The deck lists every card, and every card names the deck.

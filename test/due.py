@@ -1,33 +1,24 @@
 #!/usr/bin/env python3
 """Checks `due` on 100,000 cards and a million references, checked between thousands of changes."""
 import collections
-import os
 import random
 import signal
-import subprocess
-import time
 
-PROGRAM = os.environ["PROGRAM"]
+from harness import Store
+
 SECONDS = 30  # Each command needs a few. A search for each card, or for each check, takes minutes.
 CARDS = [f"c{n}" for n in range(100_000)]
 ROUNDS = 3_000
 rng = random.Random(1)
 
 
-def run(*arguments, batch=None):
-    started = time.monotonic()
-    text = None if batch is None else "\n".join(batch)
-    done = subprocess.run([PROGRAM, *arguments], input=text, timeout=SECONDS, check=True, capture_output=True, text=True)
-    print(f"{time.monotonic() - started:5.2f} s  {' '.join(arguments)}")
-    return done.stdout.splitlines()
-
-
-def make_store(store, rules, targets, marks):
+def make_store(rules, targets, marks):
     """Checks every card before the marks. `targets` has what each component refers to."""
     lines = [f"rule {rule}" for rule in rules] + [f"card {card}" for card in CARDS]
     lines += [f"link {source} {target}" for source in targets for target in targets[source]]
-    run(store, "init")
-    run(store, "commit", batch=lines + ["checked-all"] + marks + ["end"])
+    store = Store(SECONDS)
+    store.commit(lines + ["checked-all"] + marks)
+    return store
 
 
 def paths_to(reasons, card, targets):
@@ -52,22 +43,22 @@ def tangle():
     marks = []
     for n, name in enumerate(changed):
         marks += [f"changed {name}"] + [f"checked {card}" for card in CARDS[n::ROUNDS]]
-    make_store("tangle", [], targets, marks)
+    store = make_store([], targets, marks)
 
-    lines = run("tangle", "due")
+    lines = store.query("due")
     assert lines == in_order(lines)
     line_of = {line.split(" -> ")[0]: line for line in lines}
     for n in rng.sample(range(len(CARDS)), 200) + [ROUNDS - 2, ROUNDS - 1]:
         assert line_of.get(CARDS[n]) == next(paths_to(set(changed[n % ROUNDS + 1 :]), CARDS[n], targets), None)
-    assert run("tangle", "due", "--max", "2") == [line for line in lines if line.count(" -> ") <= 2]
-    assert run("tangle", "due", "c0") == list(paths_to(set(changed[1:]), "c0", targets))
+    assert store.query("due", "--max", "2") == [line for line in lines if line.count(" -> ") <= 2]
+    assert store.query("due", "c0") == list(paths_to(set(changed[1:]), "c0", targets))
 
-    exported = run("tangle", "export", "--checks")
+    exported = store.query("export", "--checks")
     marked = collections.Counter(line.split()[1] for line in exported if line.startswith(("changed", "checked")))
     assert max(marked.values()) == 2
-    run("twin", "init")
-    run("twin", "commit", batch=exported)
-    assert run("twin", "due") == lines
+    twin = Store(SECONDS)
+    twin.run("commit", text="\n".join(exported))
+    assert twin.query("due") == lines
 
 
 def staircase():
@@ -81,25 +72,25 @@ def staircase():
     targets |= {card: ["r0"] for card in climbers}
     targets |= {card: ["r9", *rng.sample(crowd, 9)] for card in crowd}
     marks = [line for card, rule in zip(climbers, rules) for line in (f"checked {card}", f"changed {rule}")]
-    make_store("staircase", rules, targets, marks)
+    store = make_store(rules, targets, marks)
 
     expected = [" -> ".join([card, *rules[: n + 1]]) for n, card in enumerate(climbers)]
-    assert run("staircase", "due") == in_order(expected + [f"{card} -> r9" for card in crowd])
+    assert store.query("due") == in_order(expected + [f"{card} -> r9" for card in crowd])
 
 
 def chain():
     """The cards make one chain, and all of them are checked again and again."""
     targets = {card: [after] for card, after in zip(CARDS, CARDS[1:])}
     marks = [line for card in CARDS for line in (f"changed {card}", "checked-all")]
-    make_store("chain", [], targets, marks)
-    assert run("chain", "due") == []
+    store = make_store([], targets, marks)
+    assert store.query("due") == []
 
-    run("chain", "commit", batch=[f"changed {CARDS[-1]}", "end"])
-    assert run("chain", "due", "c0") == [" -> ".join(CARDS)]
-    assert run("chain", "due", "--max", "2") == [" -> ".join(CARDS[-size:]) for size in (1, 2, 3)]
+    store.commit([f"changed {CARDS[-1]}"])
+    assert store.query("due", "c0") == [" -> ".join(CARDS)]
+    assert store.query("due", "--max", "2") == [" -> ".join(CARDS[-size:]) for size in (1, 2, 3)]
 
     # The whole answer is 45 GB, so it has to be printed as it's read.
-    with subprocess.Popen([PROGRAM, "chain", "due"], stdout=subprocess.PIPE, text=True) as process:
+    with store.start("due") as process:
         assert process.stdout.readline() == f"{CARDS[-1]}\n"
     assert process.returncode == -signal.SIGPIPE
 

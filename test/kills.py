@@ -2,20 +2,17 @@
 """Kills the built program at random moments on a real disk, and checks what survives."""
 import os
 import random
-import subprocess
 import time
 
-PROGRAM = os.environ["PROGRAM"]
+from harness import Store, batch_of
+
 ROUNDS = 200
 rng = random.Random(1)
-
-
-def run(*arguments):
-    return subprocess.run([PROGRAM, "game", *arguments], check=True, capture_output=True, text=True).stdout
+game = Store()
 
 
 def run_and_kill(delay, *arguments):
-    process = subprocess.Popen([PROGRAM, "game", *arguments], stdout=subprocess.PIPE, text=True)
+    process = game.start(*arguments)
     time.sleep(delay)
     process.kill()
     output, _ = process.communicate()
@@ -28,17 +25,11 @@ def write_batch(n):
     lines = {f"card c{n} {'x' * 3000}", f"rule r{n}"}
     links = {f"link c{n} r{n}", f"link r{n} hub", f"link hub r{n}"}
     with open("batch.txt", "w") as file:
-        file.write("\n".join([*lines, *links, "end"]))
+        file.write(batch_of([*lines, *links]))
     return lines | links
 
 
-run("init")
-with open("batch.txt", "w") as file:
-    file.write("rule hub\nend")
-started = time.monotonic()
-run("commit", "batch.txt")
-delay = time.monotonic() - started
-
+delay = game.commit(["rule hub"]).seconds
 committed = {"rule hub", "end"}
 outcomes = {"acknowledged": 0, "kept": 0, "dropped": 0}
 for n in range(ROUNDS):
@@ -51,16 +42,16 @@ for n in range(ROUNDS):
     # Whoever opens the store next is killed too.
     run_and_kill(rng.uniform(0, delay), rng.choice(["status", "compact"]))
 
-    found = set(run("export").splitlines())
+    found = set(game.query("export"))
     assert found == committed | added or (found == committed and not is_acknowledged), n
     outcomes["acknowledged" if is_acknowledged else "dropped" if found == committed else "kept"] += 1
     committed = found
 
 rules = sorted(line for line in committed if line.startswith("rule r"))
 expected = ["rule hub"] + [f"{arrow} {rule}" for arrow in ("->", "<-") for rule in rules]
-assert run("neighbors", "hub").splitlines() == expected
+assert game.query("neighbors", "hub") == expected
 assert outcomes["acknowledged"] > 0 and outcomes["dropped"] > 0, outcomes
 
-run("compact")
-assert len(os.listdir("game")) == 2, os.listdir("game")
+game.run("compact")
+assert len(os.listdir(game.folder)) == 2, os.listdir(game.folder)
 print(outcomes)

@@ -1,24 +1,13 @@
 #!/usr/bin/env python3
 """Runs each command on a store far larger than a real prototype, and prints the times."""
 import math
-import os
 import random
-import subprocess
-import time
 
-PROGRAM = os.environ["PROGRAM"]
+from harness import Store
+
 CARDS, RULES, RULES_PER_CARD = 100_000, 1_000, 8
 KNOT = 11  # rules that all refer to each other
 rng = random.Random(1)
-
-
-def run(*arguments, batch=None):
-    started = time.monotonic()
-    text = None if batch is None else "\n".join(batch + ["end"])
-    done = subprocess.run([PROGRAM, "game", *arguments], input=text, check=True, capture_output=True, text=True)
-    print(f"{time.monotonic() - started:5.2f} s  {' '.join(arguments)}")
-    return done.stdout.splitlines()
-
 
 # Every card uses the rule `turn`, some other rules, and the next card, so the cards make a chain.
 components = ["rule turn"] + [f"rule r{n} Rule {n}." for n in range(RULES)]
@@ -29,20 +18,20 @@ links += [f"link c{n} c{n + 1}" for n in range(CARDS - 1)]
 links += [f"link c{n} r{r}" for n in range(CARDS) for r in rng.sample(range(RULES), RULES_PER_CARD)]
 links += [f"link k{a} k{b}" for a in range(KNOT) for b in range(KNOT) if a != b]
 
-run("init")
-assert run("commit", batch=components + links) == ["committed batch 1"]
-assert run("commit", batch=["card extra", "link extra turn", "delete extra"]) == ["committed batch 2"]
-assert run("status") == ["batches 2", f"cards {CARDS}", f"rules {RULES + KNOT + 1}", f"references {len(links)}"]
-assert len(run("neighbors", "turn")) == 1 + CARDS
-assert len(run("affected", "turn")) == CARDS
-assert len(run("paths", "c0", "turn", "--max", "100")) == 100
+game = Store()
+assert game.commit(components + links).output == "committed batch 1\n"
+assert game.commit(["card extra", "link extra turn", "delete extra"]).output == "committed batch 2\n"
+assert game.query("status") == ["batches 2", f"cards {CARDS}", f"rules {RULES + KNOT + 1}", f"references {len(links)}"]
+assert len(game.query("neighbors", "turn")) == 1 + CARDS
+assert len(game.query("affected", "turn")) == CARDS
+assert len(game.query("paths", "c0", "turn", "--max", "100")) == 100
 
 chain = " -> ".join(f"c{n}" for n in range(CARDS))
-assert run("paths", "c0", f"c{CARDS - 1}", "--max", str(CARDS - 1)) == [chain]
-assert run("paths", "c0", f"c{CARDS - 1}", "--max", str(CARDS - 2)) == []
+assert game.query("paths", "c0", f"c{CARDS - 1}", "--max", str(CARDS - 1)) == [chain]
+assert game.query("paths", "c0", f"c{CARDS - 1}", "--max", str(CARDS - 2)) == []
 
-paths = run("paths", "k0", "k1", "--max", str(2**63 - 1))
+paths = game.query("paths", "k0", "k1", "--max", str(2**63 - 1))
 assert len(paths) == len(set(paths)) == sum(math.perm(KNOT - 2, between) for between in range(KNOT - 1))
 
-run("compact")
-assert sorted(run("export")) == sorted(components + links + ["end"])
+game.run("compact")
+assert sorted(game.query("export")) == sorted(components + links + ["end"])
