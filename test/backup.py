@@ -41,6 +41,7 @@ MISHAPS = [
     commit("delete a") + " && cardgraph game compact",
     "printf junk > game/head",
     "printf junk > game/log.0",
+    commit("delete a") + " && rm game/head",
     "rm game/*",
 ]
 
@@ -65,5 +66,5 @@ for layout, mishap in itertools.product(LAYOUTS, MISHAPS):
     shell(RESTORE)
     assert "cards 1\n" in shell(CHECK)
     assert contents("game") == saved and os.path.realpath("game") == place
-    shell(commit("card b"))
+    assert shell(commit("card b")) == "committed batch 2\n"
     assert contents("backup") == saved

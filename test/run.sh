@@ -24,19 +24,13 @@ expect 0 '' game init
 expect 0 'committed batch 1\n' game commit first.txt
 expect 1 '' game commit < refused.txt
 expect 0 'rule burn\n<- card fireball\n' game neighbors burn
-
-# A copy of the folder is a store of its own. backup.py tries README.md's steps.
-cp -a game backup
+expect 0 'batches 1\ncards 1\nrules 1\nreferences 1\n' game status
 printf 'delete fireball\nend\n' | expect 0 'committed batch 2\n' game commit
 
+# backup.py restores a store from each of these.
 printf 'junk' > game/head
 expect 3 '' game status
 
 rm game/head
 expect 3 '' game status
 expect 3 '' game init
-
-mv game game.broken && cp -a backup game
-expect 0 'batches 1\ncards 1\nrules 1\nreferences 1\n' game status
-expect 0 'committed batch 2\n' game commit first.txt
-expect 0 'batches 1\ncards 1\nrules 1\nreferences 1\n' backup status
