@@ -1,10 +1,11 @@
 import ./batch
 import ./due
-import ./examples { Name }
-import ./model { Line, graph_after, model_after }
+import ./lines { Line, Name }
+import ./model { model_after }
 import ./rebuild
 import ./refusal { Refusal, Rejected }
 import ./report
+import ./sample_graphs { due_names, graph_after }
 
 // The card a points to the rule d, and b to its twin e. Only d has changed since they were checked.
 fn with_changed_twin(lines: [Line]) -> Graph {
@@ -14,10 +15,6 @@ fn with_changed_twin(lines: [Line]) -> Graph {
 
 fn merge(edit graph: Graph, name: Str, twin: Str) {
   apply_batch(edit graph, [:rename(name, twin)]) catch Rejected { refusal, .. } { fail refusal }
-}
-
-fn due_names(graph: Graph) -> List<Text> {
-  due.due_cards(graph).map(((_, card)) => copy card).sorted()
 }
 
 test "a merge is refused if it would take away a card's only reason" {

@@ -1,7 +1,6 @@
-import ./examples { Name }
-import ./model { Line, graph_after, model_after }
-
-fn due_names(graph: Graph) -> List<Text> { due_cards(graph).map(((_, card)) => copy card).sorted() }
+import ./lines { Line, Name }
+import ./model { model_after }
+import ./sample_graphs { due_names, graph_after }
 
 test "cutting a card off from its reason leaves it due" {
   graph = graph_after([

@@ -1,6 +1,6 @@
 import ./batch
-import ./examples { Name }
-import ./model { Line, graph_after }
+import ./lines { Line, Name }
+import ./sample_graphs { graph_after }
 
 type Moment = Int where 1 <= it <= 20
 

@@ -1,12 +1,4 @@
-import ./examples { Part, prototype_of }
-import ./rebuild
-import ./refusal { Refusal }
-
-fn graph_of(changes: [Change]) -> Graph {
-  var graph = Graph.new()
-  graph.apply_all(changes)
-  graph
-}
+import ./sample_graphs { Part, graph_of, prototype_of }
 
 fn fireball_and_burn() -> Graph {
   graph_of([:put("fireball", :card, "Burn 3."), :put("burn", :rule, ""), :link("fireball", "burn")])
@@ -160,30 +152,4 @@ test "only two rules with the same text and the same targets merge" {
     [:delete("Burn"), :put("Burn", :card, ""), :put("ice", :card, "")],
     "ice",
   )
-}
-
-type Name = a | b | c
-
-type Step =
-  | put(Name, Kind, Text)
-  | delete(Name)
-  | link(Name, Name)
-  | unlink(Name, Name)
-  | rename(Name, Name)
-
-test "a graph's changes build the same graph" (steps: List<Step>) {
-  var graph = Graph.new()
-  for step in steps {
-    graph.apply(match step {
-      :put(name, kind, text) => :put(name.name, kind, text)
-      :delete(name) => :delete(name.name)
-      :link(from, to) => :link(from.name, to.name)
-      :unlink(from, to) => :unlink(from.name, to.name)
-      :rename(name, new_name) => :rename(name.name, new_name.name)
-    }) catch Refusal(_) {
-      continue
-    }
-
-    expect prototype_of(graph_of(rebuild.without_checks(graph))) == prototype_of(graph)
-  }
 }

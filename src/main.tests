@@ -5,8 +5,8 @@ import server/scenarios {
   CommandResult, check_all_or_nothing, check_concurrent, main_host, power_loss, read_file_bytes,
   remove_file, run_command, start_command, write_file,
 }
-import ./examples { Name }
-import ./model { Line, Model, lines_of, opening }
+import ./lines { Line, Name, opening }
+import ./model { Model, lines_of }
 
 const prototype = """
   rule burn Lose 1 life each turn.

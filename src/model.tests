@@ -1,54 +1,6 @@
 // A slow and obvious prototype, written from README.md, to compare the commands' output with.
-import ./admit
-import ./batch
-import ./examples { Name, model_paths }
-import ./graph { Graph }
-import ./refusal { Rejected }
-
-pub type Sort = card | rule
-pub type Wording = blank | short | other
-
-pub type Line =
-  | put(Name, Sort, Wording)
-  | delete(Name)
-  | link(Name, Name)
-  | unlink(Name, Name)
-  | checked(Name)
-  | checked_all
-  | changed(Name)
-  | rename(Name, Name)
-
-pub fn Line.text(self) -> Text {
-  match self {
-    :put(name, sort, :blank) => "{sort.name} {name.name}"
-    :put(name, sort, wording) => "{sort.name} {name.name} Some {wording.name} words."
-    :delete(name) => "delete {name.name}"
-    :link(from, to) => "link {from.name} {to.name}"
-    :unlink(from, to) => "unlink {from.name} {to.name}"
-    :checked(card) => "checked {card.name}"
-    :checked_all => "checked-all"
-    :changed(name) => "changed {name.name}"
-    :rename(name, new_name) => "rename {name.name} {new_name.name}"
-  }
-}
-
-// Adds the cards a, b and c and the rules d and e, so that most generated lines fit.
-pub fn opening() -> List<Line> {
-  Name.all[..5].map(name => Line.put(name, if Int(name) < 3 { :card } else { :rule }, :short))
-}
-
-// Returns the real graph that the opening and these lines build. Those that don't fit are skipped.
-pub fn graph_after(lines: [Line]) -> Graph {
-  var graph = Graph.new()
-  for line in opening() + lines {
-    parsed = batch.parse("{line.text()}\nend") catch _ { panic("each Line is well formed") }
-    var next = copy graph
-    admit.apply_batch(edit next, parsed.changes) catch Rejected(_) { continue }
-    graph = next
-  }
-
-  graph
-}
+// It calls none of the code that it checks.
+import ./lines { Line, Name, Sort, Wording, opening }
 
 pub type Model {
   batches: Int = 0,
@@ -59,7 +11,7 @@ pub type Model {
 
 pub fn Model.new() -> Model { Model {} }
 
-// Returns the model of what `graph_after` builds.
+// Returns the model that the opening and these lines build. Those that don't fit are skipped.
 pub fn model_after(lines: [Line]) -> Model {
   var model = Model()
   for line in opening() + lines { _ = model.commit([line]) }
@@ -185,6 +137,30 @@ pub fn Model.neighbors(self, name: Name) -> Text {
   }
 
   @heading(name) + targets + sources
+}
+
+// Lists every row of different names that starts at `from` and follows the references, and keeps
+// those that end at `to` in time.
+pub fn model_paths(
+  references: [(Name, Name)],
+  from: Name,
+  to: Name,
+  limit: Int,
+) -> List<List<Text>> {
+  var rows: List<List<Name>> = [[from]], at = 0
+  while at < rows.size {
+    row = copy rows[at]
+    for name in Name.all {
+      if not row.has(name) and references.has((row[row.size - 1], name)) { rows.push(row + [name]) }
+    }
+
+    at += 1
+  }
+
+  rows
+    .filter(row => row.last() == to and row.size - 1 <= limit)
+    .map(row => row.map(name => "{name.name}"))
+    .sorted()
 }
 
 pub fn Model.paths(self, from: Name, to: Name, limit: Int) -> Text {

@@ -1,4 +1,6 @@
-import ./examples { Name, model_paths, small_graph }
+import ./lines { Name }
+import ./model { model_paths }
+import ./sample_graphs { small_graph }
 
 type Limit = Int where 0 <= it <= 4
 type Action = add_target(Name) | ask(Name, Limit?)

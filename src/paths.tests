@@ -1,6 +1,8 @@
-import ./examples { Name, model_paths, small_graph }
 import ./exits
+import ./lines { Name }
+import ./model { model_paths }
 import ./refusal { Refusal }
+import ./sample_graphs { small_graph }
 
 fn all_paths(graph: Graph, from: Str, to: Str, limit: Length) -> List<List<Text>> {
   var search = Search(graph, from, to, limit), found = List<List<Text>>()

@@ -1,4 +1,6 @@
-import ./examples { Name, model_paths, small_graph }
+import ./lines { Name }
+import ./model { model_paths }
+import ./sample_graphs { small_graph }
 
 test "each distance is the length of the shortest path" (references: List<(Name, Name)>, to: Name) {
   graph = small_graph(references)

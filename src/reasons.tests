@@ -1,5 +1,6 @@
-import ./examples { Name }
-import ./model { Line, graph_after, model_after }
+import ./lines { Line, Name }
+import ./model { model_after }
+import ./sample_graphs { graph_after }
 
 fn paths_of(graph: Graph, card: Str, limit: Length? = none) -> List<List<Text>> {
   var paths = List<List<Text>>()

@@ -1,5 +1,7 @@
-import ./examples { Name }
-import ./model { Line, graph_after }
+import ./graph { Kind }
+import ./lines { Line, Name }
+import ./refusal { Refusal }
+import ./sample_graphs { graph_after, graph_of, prototype_of }
 
 test "a graph that was never checked is written as it always was" {
   graph = graph_after([:put(:a, :card, :short), :changed(:a)])
@@ -33,5 +35,31 @@ test "with its checks, a graph is built again with all that each card has seen" 
     for name in Name.all {
       expect rebuilt.has_seen(card.name, name.name) == graph.has_seen(card.name, name.name)
     }
+  }
+}
+
+type FewNames = a | b | c
+
+type Step =
+  | put(FewNames, Kind, Text)
+  | delete(FewNames)
+  | link(FewNames, FewNames)
+  | unlink(FewNames, FewNames)
+  | rename(FewNames, FewNames)
+
+test "a graph's changes build the same graph" (steps: List<Step>) {
+  var graph = Graph.new()
+  for step in steps {
+    graph.apply(match step {
+      :put(name, kind, text) => :put(name.name, kind, text)
+      :delete(name) => :delete(name.name)
+      :link(from, to) => :link(from.name, to.name)
+      :unlink(from, to) => :unlink(from.name, to.name)
+      :rename(name, new_name) => :rename(name.name, new_name.name)
+    }) catch Refusal(_) {
+      continue
+    }
+
+    expect prototype_of(graph_of(without_checks(graph))) == prototype_of(graph)
   }
 }

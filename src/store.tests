@@ -1,8 +1,8 @@
 import file_details
 import system { FakeDisk }
 import unix
-import ./examples { prototype_of }
 import ./refusal { Rejected }
+import ./sample_graphs { prototype_of }
 
 with Fs, Disk, FileInfo, FileControl = FakeDisk.new()
 

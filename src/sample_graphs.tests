@@ -1,8 +1,16 @@
-// Graphs for the tests of queries, and a slow and obvious way to find their paths.
-import ./graph { Graph, Kind }
+// Builds real graphs for the tests, and reads them back.
+import ./admit
+import ./batch
+import ./due
+import ./graph { Change, Graph, Kind }
+import ./lines { Line, Name, opening }
+import ./refusal { Rejected }
 
-// With so few names, generated references often make cycles.
-pub type Name = a | b | c | d | e | f
+pub fn graph_of(changes: [Change]) -> Graph {
+  var graph = Graph.new()
+  graph.apply_all(changes)
+  graph
+}
 
 // Returns a graph with these references. Each Name is a rule, unless it's among the cards.
 pub fn small_graph(references: [(Name, Name)], cards: [Name] = []) -> Graph {
@@ -15,28 +23,21 @@ pub fn small_graph(references: [(Name, Name)], cards: [Name] = []) -> Graph {
   small
 }
 
-// Lists every row of different names that starts at `from` and follows the references, and keeps
-// those that end at `to` in time.
-pub fn model_paths(
-  references: [(Name, Name)],
-  from: Name,
-  to: Name,
-  limit: Int,
-) -> List<List<Text>> {
-  var rows: List<List<Name>> = [[from]], at = 0
-  while at < rows.size {
-    row = copy rows[at]
-    for name in Name.all {
-      if not row.has(name) and references.has((row[row.size - 1], name)) { rows.push(row + [name]) }
-    }
-
-    at += 1
+// Returns the real graph that the opening and these lines build. Those that don't fit are skipped.
+pub fn graph_after(lines: [Line]) -> Graph {
+  var graph = Graph.new()
+  for line in opening() + lines {
+    parsed = batch.parse("{line.text()}\nend") catch _ { panic("each Line is well formed") }
+    var next = copy graph
+    admit.apply_batch(edit next, parsed.changes) catch Rejected(_) { continue }
+    graph = next
   }
 
-  rows
-    .filter(row => row.last() == to and row.size - 1 <= limit)
-    .map(row => row.map(name => "{name.name}"))
-    .sorted()
+  graph
+}
+
+pub fn due_names(graph: Graph) -> List<Text> {
+  due.due_cards(graph).map(((_, card)) => copy card).sorted()
 }
 
 pub data Part { kind: Kind, text: Text, targets: List<Text>, sources: List<Text> }
