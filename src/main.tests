@@ -21,14 +21,27 @@ const prototype = """
   end
   """
 
-// Runs a test's commands on a machine where the store `game` holds the prototype.
+// Runs a test's commands on a new machine.
+fn with_no_store(scene: fn()) { scenarios.run(main, autostart: false, () => scene()) }
+
+// The same, once `init` has made the store `game`.
+fn with_empty_store(scene: fn()) {
+  with_no_store(() => {
+    init_store("game")
+    scene()
+  })
+}
+
+// The same, once `game` holds the prototype, which is also in first.txt.
 fn with_game(scene: fn()) {
-  scenarios.run(main, autostart: false, files: [("first.txt", prototype)], () => {
-    expect run_command("game init") == CommandResult {}
+  with_empty_store(() => {
+    write_file("first.txt", prototype)
     expect run_command("game commit first.txt") == printed("committed batch 1\n")
     scene()
   })
 }
+
+fn init_store(folder: Str) { expect run_command("{folder} init") == CommandResult {} }
 
 fn printed(stdout: Str) -> CommandResult { CommandResult { stdout } }
 
@@ -37,6 +50,8 @@ fn complaint(exit_code: u8, message: Str) -> CommandResult {
 }
 
 fn commit_text(text: Str) -> CommandResult { run_command("game commit", input: text) }
+
+fn contents_of(path: Str) -> List<u8> { read_file_bytes(path) else panic("there's no {path}") }
 
 test "neighbors shows a component and both of its lists" with scenarios {
   with_game(() => {
@@ -88,7 +103,7 @@ test "due lists a card's reasons, until it's checked" with scenarios {
   })
 }
 
-const partly_checked = """
+const changes_after_a_check = """
   rule burn Lose 1 life each turn.
   rule damage
   rule shield Prevent the next damage.
@@ -116,9 +131,8 @@ const partly_checked = """
   """
 
 test "due keeps the list of cards to look at, as they're checked and rules change" with scenarios {
-  scenarios.run(main, autostart: false, () => {
-    expect run_command("game init") == CommandResult {}
-    expect commit_text(partly_checked) == printed("committed batch 1\n")
+  with_empty_store(() => {
+    expect commit_text(changes_after_a_check) == printed("committed batch 1\n")
     expect run_command("game due") == printed(
       "ember\nfireball -> damage\nsalve -> burn -> damage\n"
         + "twin -> fireball -> damage\nward -> burn -> damage\n"
@@ -159,7 +173,7 @@ fn taken(name: Str) -> Text {
   "{name} is taken, and only rules with the same text that point to the same things can merge"
 }
 
-const respellings = """
+const renames_among_other_lines = """
   rule burn Lose 1 life each turn.
   rule Burn Lose 1 life each turn.
   rule damage
@@ -184,9 +198,8 @@ const respellings = """
   """
 
 test "renames and merges apply in order with the other lines" with scenarios {
-  scenarios.run(main, autostart: false, () => {
-    expect run_command("game init") == CommandResult {}
-    expect commit_text(respellings) == printed("committed batch 1\n")
+  with_empty_store(() => {
+    expect commit_text(renames_among_other_lines) == printed("committed batch 1\n")
     expect run_command("game due") == printed("salve\nward -> barrier\n")
     expect run_command("game neighbors burn")
       == printed("rule burn Lose 1 life each turn.\n-> rule harm\n<- card balm\n<- card fireball\n")
@@ -237,7 +250,7 @@ test "a merge can't take a card off the due list" with scenarios {
   })
 }
 
-const reworded_twin = """
+const twin_reworded_since_the_check = """
   rule burn Lose 1.
   rule Burn Lose 5.
   rule heal
@@ -254,9 +267,22 @@ const reworded_twin = """
   end
   """
 
-const more_merges = """
-  changed burn
-  rename Burn burn
+test "a merge can't hide a rewrite from a card that has other reasons" with scenarios {
+  with_empty_store(() => {
+    expect commit_text(twin_reworded_since_the_check) == printed("committed batch 1\n")
+    expect commit_text("rename Burn burn\nend") == complaint(1, "line 1: {hidden_from("salve")}")
+    expect commit_text("changed salve\nrename Burn burn\nchecked-all\nend")
+      == complaint(1, "line 2: {hidden_from("salve")}")
+    expect run_command("game due salve") == printed("salve -> Burn\nsalve -> heal -> life\n")
+
+    expect commit_text("changed burn\nrename Burn burn\nend") == printed("committed batch 2\n")
+    expect run_command("game due") == printed("fireball -> burn\nsalve -> burn\n")
+  })
+}
+
+// The rules r0, r1 and r2 are alike, and are merged each into the next. The deck's cards lead back
+// to the turn, and so to those rules. Only c0 is checked, and again after r0 has changed.
+const copies_merged_in_a_row = """
   rule turn
   rule deck
   rule win
@@ -287,36 +313,28 @@ const more_merges = """
   end
   """
 
-test "a merge can't hide a rewrite from a card that has other reasons" with scenarios {
-  scenarios.run(main, autostart: false, () => {
-    expect run_command("game init") == CommandResult {}
-    expect commit_text(reworded_twin) == printed("committed batch 1\n")
-    expect commit_text("rename Burn burn\nend") == complaint(1, "line 1: {hidden_from("salve")}")
-    expect commit_text("changed salve\nrename Burn burn\nchecked-all\nend")
-      == complaint(1, "line 2: {hidden_from("salve")}")
-    expect run_command("game due salve") == printed("salve -> Burn\nsalve -> heal -> life\n")
+test "merges in a row go through, and make no card due that has seen each rule" with scenarios {
+  with_empty_store(() => {
+    expect commit_text(copies_merged_in_a_row) == printed("committed batch 1\n")
+    expect run_command("game due") == printed("c1\n")
+  })
+}
 
-    expect commit_text(more_merges) == printed("committed batch 2\n")
-    expect run_command("game due") == printed("c1\nfireball -> burn\nsalve -> burn\n")
+test "paths has one path through merged rules, and none through cards that only lead back"
+    with scenarios {
+  with_empty_store(() => {
+    expect commit_text(copies_merged_in_a_row) == printed("committed batch 1\n")
     expect run_command("game paths turn win --max 5")
       == printed("turn -> draw -> deck -> win\nturn -> r2 -> deck -> win\nturn -> win\n")
   })
 }
 
 test "a store that already has a merge which hid a change still opens" with scenarios {
-  scenarios.run(main, autostart: false, () => {
-    // Its batch ends with `checked a`, `changed B`, `changed a` and `rename B b`.
-    write_file(
-      "game/head",
-      from_hex("576921863150613a85360487ab70ce0fddfcfa001fa95f472a2e40dd790001183c"),
-    )
-    write_file(
-      "game/log.0",
-      from_hex(
-        "8163ec68c39cf04161c078d140c39cf04162c0fdbc40c39cf04142c0fdbc40c2b20b41614142c1d7"
-          + "6f4161c1b2ae4142c1b2ae4161c2213641424162"
-      ),
-    )
+  // Its batch ends with `checked a`, `changed B`, `changed a` and `rename B b`.
+  head = "576921863150613a85360487ab70ce0fddfcfa001fa95f472a2e40dd790001183c"
+  records = "8163ec68c39cf04161c078d140c39cf04162c0fdbc40c39cf04142c0fdbc40c2b20b41614142c1d7"
+    + "6f4161c1b2ae4142c1b2ae4161c2213641424162"
+  with_old_store(head, records, () => {
     expect run_command("game due a") == printed("a\n")
     expect commit_text("end") == printed("committed batch 2\n")
     expect run_command("game export --checks")
@@ -339,22 +357,23 @@ test "a refused rename names its line" with scenarios {
 }
 
 test "a store from before there were checks opens, with every card due" with scenarios {
-  scenarios.run(main, autostart: false, () => {
-    write_file(
-      "game/head",
-      from_hex("c93158518947105285360487ab70ce0fddfcfa001f9b87e9bed2f053c70001183c"),
-    )
-    write_file(
-      "game/log.0",
-      from_hex(
-        "8163ec67c39cf04161c078d14348692ec39cf04162c0fdbc40c39cf04163c0fdbc40c2b20b416141"
-          + "62c2b20b41614163c2b46441614163c188234163"
-      ),
-    )
+  head = "c93158518947105285360487ab70ce0fddfcfa001f9b87e9bed2f053c70001183c"
+  records = "8163ec67c39cf04161c078d14348692ec39cf04162c0fdbc40c39cf04163c0fdbc40c2b20b416141"
+    + "62c2b20b41614163c2b46441614163c188234163"
+  with_old_store(head, records, () => {
     expect run_command("game export") == printed("card a Hi.\nrule b\nlink a b\nend\n")
     expect run_command("game due") == printed("a\n")
     expect commit_text("checked a\nchanged b\nend") == printed("committed batch 2\n")
     expect run_command("game due") == printed("a -> b\n")
+  })
+}
+
+// Runs a test's commands on a machine where `game` has these files, which are in hex.
+fn with_old_store(head: Str, records: Str, scene: fn()) {
+  with_no_store(() => {
+    write_file("game/head", from_hex(head))
+    write_file("game/log.0", from_hex(records))
+    scene()
   })
 }
 
@@ -376,7 +395,7 @@ test "an export builds the same prototype in another store" with scenarios {
 
       """
     expect run_command("game export") == printed(exported)
-    expect run_command("other init").exit_code == 0
+    init_store("other")
     expect run_command("other commit", input: exported).exit_code == 0
     expect run_command("other export") == printed(exported)
   })
@@ -436,9 +455,8 @@ fn commit_to_both(edit model: Model, lines: [Line]) {
 }
 
 test "after any commands, every query agrees with a plain model" (actions: Actions) with scenarios {
-  scenarios.run(main, autostart: false, () => {
+  with_empty_store(() => {
     var model = Model()
-    expect run_command("game init") == CommandResult {}
     commit_to_both(edit model, opening())
     for action in actions {
       match action {
@@ -456,7 +474,7 @@ test "after any commands, every query agrees with a plain model" (actions: Actio
 
     expect run_command("game status") == printed(model.status())
     exported = run_command("game export --checks").stdout
-    expect run_command("twin init") == CommandResult {}
+    init_store("twin")
     expect run_command("twin commit", input: exported).exit_code == 0
     expect run_command("twin due") == printed(lines_of(model.first_reasons(none)))
     for card in model.cards() {
@@ -506,14 +524,12 @@ test "missing files and folders" with scenarios {
 
 test "damage is reported, and nothing is answered" with scenarios {
   with_game(() => {
-    records = read_file_bytes("game/log.0") else panic("a commit writes the log")
+    records = contents_of("game/log.0")
     write_file("game/log.0", records.replace("salve", "solve"))
     expect run_command("game neighbors burn")
       == complaint(3, "game is damaged: its log doesn't match its checksum")
   })
 }
-
-fn contents_of(path: Str) -> List<u8> { read_file_bytes(path) else panic("there's no {path}") }
 
 table Harm    | message: Str {
   changed_log | "its log doesn't match its checksum"
@@ -540,7 +556,7 @@ fn do_harm(harm: Harm) {
     }
     :first_head => {
       expect run_command("game compact") == CommandResult {}
-      expect run_command("new init") == CommandResult {}
+      init_store("new")
       write_file("game/head", contents_of("new/head"))
     }
   }
@@ -609,7 +625,8 @@ test "after an unsure commit, a batch that status has counted outlasts a power c
   })
 }
 
-const rework = """
+// It has every kind of line, and a merge.
+const every_kind_of_change = """
   rule freeze Skip a turn.
   card ice
   link ice freeze
@@ -630,9 +647,9 @@ const rework = """
 // Adds batches to commit. The long one makes its commit compact the log.
 fn with_batches(scene: fn()) {
   with_game(() => {
-    write_file("rework.txt", rework)
+    write_file("rework.txt", every_kind_of_change)
     write_file("ward.txt", "rule ward\nlink salve ward\nend")
-    write_file("long.txt", "rule lore {"x".repeat(70_000)}\n{rework}")
+    write_file("long.txt", "rule lore {"x".repeat(70_000)}\n{every_kind_of_change}")
     scene()
   })
 }
@@ -661,7 +678,7 @@ test "whatever fails, a batch that compacts the log is there whole or not at all
 
 test "whatever fails while a torn batch is cut off, it never comes back" with scenarios {
   with_batches(() => {
-    records = read_file_bytes("game/log.0") else panic("a commit writes the log")
+    records = contents_of("game/log.0")
     torn = log.record_of([:put("ghost", :card, "x".repeat(5000)), :link("ghost", "burn")])
     write_file("game/log.0", records + torn[..torn.size - 3])
     check_all_or_nothing("game commit rework.txt", reads: reads)
@@ -681,7 +698,7 @@ test "whatever fails, a new store is empty or isn't there" with scenarios {
 
 test "whatever fails, a new store's first batch is there whole or not at all" with scenarios {
   with_game(() => {
-    expect run_command("new init") == CommandResult {}
+    init_store("new")
     text = "x".repeat(each(1, 70_000))
     check_all_or_nothing(
       "new commit",
