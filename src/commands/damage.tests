@@ -1,6 +1,6 @@
 // A store whose files are lost, cut short or changed.
 import server/scenarios { CommandResult, read_file_bytes, remove_file, run_command, write_file }
-import /src/main { complaint, contents_of, every_command, init_store, with_game }
+import /src/main { complaint, contents_of, every_command, init_store, with_game, with_no_store }
 
 test "damage is reported, and nothing is answered" with scenarios {
   with_game(() => {
@@ -55,5 +55,12 @@ test "every command reports a damaged store, and leaves its files alone" with sc
       expect run_command("game {command}") == complaint(3, "game is damaged: {harm.message}")
       expect files_of_game() == before
     }
+  })
+}
+
+test "init doesn't make a new store over a log whose head is lost" with scenarios {
+  with_no_store(() => {
+    write_file("game/log.0", "a log whose head is lost\n")
+    expect run_command("game init") == complaint(3, "game is damaged: its head file is missing")
   })
 }
