@@ -3,13 +3,15 @@
 import itertools
 import os
 import pathlib
+import re
 import tempfile
 
 from harness import PROGRAM, run
 
 README = (pathlib.Path(__file__).resolve().parent.parent / "README.md").read_text()
-STEPS = README.split("## Copying and restoring a store")[1].split("```sh\n")[1].split("```")[0]
-COPY, RESTORE, CHECK = STEPS.splitlines()
+SECTION = README.split("## Copying and restoring a store")[1].split("\n## ")[0]
+STEPS = "".join(re.findall(r"```sh\n(.*?)```", SECTION, re.DOTALL))
+COPY, RESTORE, CHECK, RESTORE_LOST, MOVE_BROKEN = STEPS.splitlines()
 
 TOP = os.getcwd()
 os.symlink(PROGRAM, "cardgraph")
@@ -68,3 +70,27 @@ for layout, mishap in itertools.product(LAYOUTS, MISHAPS):
     assert contents("game") == saved and os.path.realpath("game") == place
     assert shell(commit("card b")) == "committed batch 2\n"
     assert contents("backup") == saved
+
+# The restore step's two limits are as README.md says, and its lines get past each.
+for layout in LAYOUTS:
+    print(layout, "| the folder is gone, and then it's restored again and again")
+    start(layout)
+    saved, place = contents("game"), os.path.realpath("game")
+    shell(COPY)
+    shell(RESTORE_LOST, exit_code=1)
+    shell('rm -r "$(realpath game)"')
+    shell(RESTORE, exit_code=1)
+    shell(RESTORE_LOST)
+    assert contents("game") == saved and os.path.realpath("game") == place
+
+    shell(RESTORE)
+    shell(RESTORE)
+    assert os.path.isdir(f"{place}.broken/{os.path.basename(place)}")
+    shell(commit("card b"))
+    replaced = contents("game")
+    shell(RESTORE, exit_code=1)
+    assert contents("game") == replaced
+
+    shell(MOVE_BROKEN)
+    shell(RESTORE)
+    assert contents("game") == saved and contents(f"'{place}.broken'") == replaced
