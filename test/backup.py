@@ -2,24 +2,17 @@
 """Runs README.md's steps to copy and restore a store, just as they're printed."""
 import itertools
 import os
-import pathlib
 import re
 import tempfile
 
-from harness import PROGRAM, run
+from harness import README, put_program_on_path, shell
 
-README = (pathlib.Path(__file__).resolve().parent.parent / "README.md").read_text()
 SECTION = README.split("## Copying and restoring a store")[1].split("\n## ")[0]
 STEPS = "".join(re.findall(r"```sh\n(.*?)```", SECTION, re.DOTALL))
 COPY, RESTORE, CHECK, RESTORE_LOST, MOVE_BROKEN = STEPS.splitlines()
 
 TOP = os.getcwd()
-os.symlink(PROGRAM, "cardgraph")
-os.environ["PATH"] = TOP + os.pathsep + os.environ["PATH"]
-
-
-def shell(line, exit_code=0):
-    return run(["sh", "-c", line], exit_code=exit_code).output
+put_program_on_path()
 
 
 def commit(line):

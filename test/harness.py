@@ -2,11 +2,13 @@
 import dataclasses
 import itertools
 import os
+import pathlib
 import resource
 import subprocess
 import time
 
 PROGRAM = os.environ["PROGRAM"]
+README = (pathlib.Path(__file__).resolve().parent.parent / "README.md").read_text()
 SECONDS = 60  # No command may take longer. A script that's about speed sets a tighter limit.
 
 
@@ -32,6 +34,16 @@ def run(command, text="", exit_code=0, seconds=SECONDS, cpu_seconds=None):
     print(f"{done.seconds:5.2f} s  {' '.join(command[1:])}", flush=True)
     assert process.returncode == exit_code, f"{command} exits with {process.returncode}: {done.errors}"
     return done
+
+
+def put_program_on_path():
+    """Lets a line of shell call the program `cardgraph`, as README.md does."""
+    os.symlink(PROGRAM, "cardgraph")
+    os.environ["PATH"] = os.getcwd() + os.pathsep + os.environ["PATH"]
+
+
+def shell(line, exit_code=0):
+    return run(["sh", "-c", line], exit_code=exit_code).output
 
 
 def batch_of(changes):
