@@ -108,6 +108,7 @@ pub fn distances_to(graph: Graph, target: Str, limit: Length) -> Map<Text, Lengt
   var distances = Map<Text, Length>(), frontier: List<Text> = [target], distance: Length = 0
   distances[target] = 0
   while distance < limit and not frontier.is_empty() {
+    // Each round finds all that are one reference further away.
     invariant misses_none(graph, target, distance, distances)
     invariant every name in frontier { leads_to(graph, name, target, distance) }
     invariant every name: Text {

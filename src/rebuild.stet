@@ -12,20 +12,14 @@ pub fn without_checks(graph: Graph) -> List<Change> {
   var changes = List<Change>()
   for done, name in names {
     invariant all_fit(changes)
-    invariant every change in changes { change is :put(_, _, _) }
     invariant every other: Text {
       entry_in(changes, other) == if names[..done].has(other) { graph.entry(other) } else { none }
     }
 
-    invariant every from: Text, to: Text { not refers_in(changes, from, to) }
-
-    spec before = changes
     changes.push(:put(name, graph.components[name].kind, graph.components[name].text))
-    prove changes[..changes.size - 1] == before
   }
 
   for done, from in names {
-    invariant every change in changes { change is :put(_, _, _) | :link(_, _) }
     invariant all_fit(changes) and every name: Text { entry_in(changes, name) == graph.entry(name) }
     invariant every source: Text, target: Text {
       refers_in(changes, source, target)
@@ -34,7 +28,6 @@ pub fn without_checks(graph: Graph) -> List<Change> {
 
     targets = graph.targets(from).sorted()
     for linked, to in targets {
-      invariant every change in changes { change is :put(_, _, _) | :link(_, _) }
       invariant all_fit(changes)
         and every name: Text { entry_in(changes, name) == graph.entry(name) }
       invariant every source: Text, target: Text {
@@ -43,10 +36,8 @@ pub fn without_checks(graph: Graph) -> List<Change> {
             or (source == from and targets[..linked].has(target)))
       }
 
-      spec before = changes
       prove graph.refers(from, to) and graph.has(to)
       changes.push(:link(from, to))
-      prove changes[..changes.size - 1] == before
     }
   }
 
